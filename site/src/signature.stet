@@ -1,0 +1,162 @@
+// The brief's rules. Other files can't write a Signature's fields, and `add` is the only way to
+// change one, so whatever proposes flourishes needs no trust.
+import ./body { Body }
+import ./dots { Dot, move_to }
+import ./nib { Nib }
+import ./ranks { Rank }
+
+// What the pen wrote between touching the paper and leaving it.
+pub data Stroke { dots: List<Dot> }
+
+pub type Figure = spiral | underline | loops | knot | scroll | crown
+
+// A flourish carries on from the end of a letter or of another flourish, or else stands apart.
+pub type Root = letter | flourish | apart
+
+// One that's open ends in mid-sweep, so a later signing can carry it on.
+pub data Flourish { rank: Rank, figure: Figure, root: Root, is_open: Bool, dots: List<Dot> }
+
+pub type Objection = enters_the_letters | thick_crosses_thick
+
+pub type Signature {
+  pub readonly nib: Nib,
+  pub readonly strokes: List<Stroke>,
+  pub readonly bodies: List<Body>,
+  pub readonly flourishes: List<Flourish>,
+}
+  // No flourish enters the main body of the letters.
+  claim every flourish in @flourishes { keeps_out(flourish.dots, @bodies, @nib) }
+  // No flourish lays a thick line across another, be it the handwriting's, its own or an earlier
+  // flourish's.
+  claim every flourish in @flourishes {
+    every stroke in @strokes { crosses_lightly(flourish.dots, stroke.dots, @nib) }
+  }
+  claim every flourish in @flourishes { loops_lightly(flourish.dots, @nib) }
+  claim every later in 0..@flourishes.size {
+    every earlier in 0..later {
+      crosses_lightly(@flourishes[later].dots, @flourishes[earlier].dots, @nib)
+    }
+  }
+
+spec fn keeps_out(dots: [Dot], bodies: [Body], nib: Nib) -> Bool {
+  every body in bodies {
+    every at in 1..dots.size { body.is_clear_of(move_to(dots, at), nib) }
+  }
+}
+
+spec fn is_blot(later: [Dot], at: Int, earlier: [Dot], over: Int, nib: Nib) -> Bool {
+  require 1 <= at < later.size, 1 <= over < earlier.size
+
+  (top, under) = (move_to(later, at), move_to(earlier, over))
+  nib.is_thick(top) and nib.is_thick(under) and top.crosses(under)
+}
+
+spec fn crosses_lightly(later: [Dot], earlier: [Dot], nib: Nib) -> Bool {
+  every at in 1..later.size {
+    every over in 1..earlier.size { not is_blot(later, at, earlier, over, nib) }
+  }
+}
+
+spec fn loops_lightly(dots: [Dot], nib: Nib) -> Bool {
+  every at in 1..dots.size {
+    every over in 1..at { not is_blot(dots, at, dots, over, nib) }
+  }
+}
+
+pub fn Signature.new(nib: Nib, take strokes: List<Stroke>, take bodies: List<Body>) -> Signature {
+  claim result.nib == nib and result.strokes == strokes and result.bodies == bodies
+  claim result.flourishes.is_empty()
+
+  Signature { nib, strokes, bodies, flourishes: [] }
+}
+
+pub fn Signature.rank(self) -> Rank { @flourishes.last()?.rank else :plain }
+
+// The flourishes that the signature had when it was signed at this rank.
+pub fn Signature.flourishes_at(self, rank: Rank) -> List<Flourish> {
+  claim every flourish in @flourishes { result.has(flourish) == (Int(flourish.rank) <= Int(rank)) }
+  claim every flourish in result { @flourishes.has(flourish) }
+
+  @flourishes.filter(flourish => Int(flourish.rank) <= Int(rank))
+}
+
+// Each signing keeps all the flourishes of the ones before.
+pub proof fn grander_keeps_humbler(signature: Signature, humbler: Rank, grander: Rank) {
+  require Int(humbler) <= Int(grander)
+  claim every flourish in signature.flourishes_at(humbler) {
+    signature.flourishes_at(grander).has(flourish)
+  }
+}
+
+// Adds the flourish, or says which rule it would break.
+pub fn Signature.add(edit self, flourish: Flourish) -> Objection? {
+  claim result == (old self).objection_to(flourish.dots)
+
+  // The handwriting is never altered, and no flourish is lost.
+  claim @strokes == old @strokes and @nib == old @nib and @bodies == old @bodies
+  claim @flourishes == if result is none { old @flourishes + [flourish] } else { old @flourishes }
+
+  objection = @objection_to(flourish.dots)
+  if objection is none { @flourishes.push(flourish) }
+  objection
+}
+
+pub fn Signature.objection_to(self, dots: [Dot]) -> Objection? {
+  // A flourish is only refused if it does break a rule.
+  spec is_light = loops_lightly(dots, @nib)
+    and (every stroke in @strokes { crosses_lightly(dots, stroke.dots, @nib) })
+    and (every other in @flourishes { crosses_lightly(dots, other.dots, @nib) })
+  claim (result == :enters_the_letters) == not keeps_out(dots, @bodies, @nib)
+  claim (result is none) == (keeps_out(dots, @bodies, @nib) and is_light)
+
+  if @bodies.any(body => enters(dots, body, @nib)) { return :enters_the_letters }
+  is_blotted = blots_itself(dots, @nib)
+    or @strokes.any(stroke => blots(dots, stroke.dots, @nib))
+    or @flourishes.any(other => blots(dots, other.dots, @nib))
+  if is_blotted { :thick_crosses_thick } else { none }
+}
+
+fn enters(dots: [Dot], body: Body, nib: Nib) -> Bool {
+  claim result == not (every at in 1..dots.size { body.is_clear_of(move_to(dots, at), nib) })
+
+  for at in 1..dots.size {
+    if not body.is_clear_of(move_to(dots, at), nib) { return true }
+  }
+
+  false
+}
+
+fn blots(later: [Dot], earlier: [Dot], nib: Nib) -> Bool {
+  claim result == not crosses_lightly(later, earlier, nib)
+
+  for at in 1..later.size {
+    if move_blots(later, at, earlier, earlier.size, nib) { return true }
+  }
+
+  false
+}
+
+fn blots_itself(dots: [Dot], nib: Nib) -> Bool {
+  claim result == not loops_lightly(dots, nib)
+
+  for at in 1..dots.size {
+    if move_blots(dots, at, dots, at, nib) { return true }
+  }
+
+  false
+}
+
+// Whether one move is thick and crosses a thick part of the first `count` dots of `earlier`.
+fn move_blots(later: [Dot], at: Int, earlier: [Dot], count: Int, nib: Nib) -> Bool {
+  require 1 <= at < later.size, count <= earlier.size
+  claim result == not (every over in 1..count { not is_blot(later, at, earlier, over, nib) })
+
+  top = move_to(later, at)
+  if not nib.is_thick(top) { return false }
+  for over in 1..count {
+    under = move_to(earlier, over)
+    if top.crosses(under) and nib.is_thick(under) { return true }
+  }
+
+  false
+}

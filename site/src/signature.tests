@@ -1,0 +1,58 @@
+import ./dots { Coordinate }
+
+// With this nib, a line that rises to the right is thin, and one that falls to the right is thick.
+const slanted = Nib { across: 50, up: 50 }
+
+fn line(places: [(Coordinate, Coordinate)]) -> List<Dot> { places.map(((x, y)) => Dot { x, y }) }
+
+fn flourish_through(places: [(Coordinate, Coordinate)], rank: Rank = :clerk) -> Flourish {
+  Flourish { rank, figure: :loops, root: :apart, is_open: false, dots: line(places) }
+}
+
+// One thick stroke comes down out of the letters, and ends well below them.
+fn descender() -> Signature {
+  letters = Body { left: 0, right: 3000, top: 0, baseline: 600, slope: 0 }
+  Signature(slanted, [Stroke { dots: line([(1000, 0), (1000, 2000)]) }], [letters])
+}
+
+test "a hairline may cross a thick stroke, but a thick line may not" {
+  var signature = descender()
+  expect signature.add(flourish_through([(800, 1000), (1200, 1400)])) == :thick_crosses_thick
+  expect signature.flourishes.is_empty()
+  expect signature.add(flourish_through([(800, 1400), (1200, 1000)])) is none
+  expect signature.flourishes.size == 1
+}
+
+test "a thick line may cross a flourish's hairline, but not its thick part" {
+  var signature = descender()
+  expect signature.add(flourish_through([(4000, 2000), (5000, 1000), (6000, 2000)])) is none
+  expect signature.add(flourish_through([(4500, 1000), (4500, 2000)])) is none
+  expect signature.add(flourish_through([(5500, 1000), (5500, 2000)])) == :thick_crosses_thick
+}
+
+test "a loop can't cross its own thick line with another" {
+  thick_twice = line([(4000, 1500), (5000, 1500), (4500, 1000), (4500, 2000)])
+  thin_then_thick = line([(4000, 2000), (5000, 1000), (4500, 1000), (4500, 2000)])
+  expect descender().objection_to(thick_twice) == :thick_crosses_thick
+  expect descender().objection_to(thin_then_thick) is none
+}
+
+test "a thick flourish may carry on from the end of a thick stroke" {
+  expect descender().objection_to(line([(1000, 2000), (1000, 2500), (1500, 3000)])) is none
+}
+
+test "not even a hairline may enter the letters" {
+  expect descender().objection_to(line([(2000, 900), (2400, 500)])) == :enters_the_letters
+}
+
+test "an earlier signing shows only what it had at the time" {
+  var signature = descender()
+  first = flourish_through([(0, 3000), (3000, 3000)], rank: :clerk)
+  second = flourish_through([(0, 3500), (3000, 3500)], rank: :notary)
+  expect signature.rank() == :plain
+  expect signature.add(first) is none and signature.add(second) is none
+  expect signature.rank() == :notary
+  expect signature.flourishes_at(:plain).is_empty()
+  expect signature.flourishes_at(:clerk) == [first]
+  expect signature.flourishes_at(:emperor) == [first, second]
+}
