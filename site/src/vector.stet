@@ -1,0 +1,25 @@
+import ./dots { Dot, paper_limit, steps_per_point }
+
+// A place or a direction on the paper, in points, with y pointing down.
+pub data Vector { x: F64 = 0.0, y: F64 = 0.0 }
+pub Vector is vector
+
+pub fn at(x: F64, y: F64) -> Vector { Vector { x, y } }
+
+// Angles are in radians, clockwise from the right.
+pub fn toward(angle: F64) -> Vector { at(angle.cos(), angle.sin()) }
+
+pub fn Vector.angle(self) -> F64 { @y.atan2(@x) }
+pub fn Vector.length(self) -> F64 { (@x * @x + @y * @y).sqrt() }
+pub fn Vector.distance_to(self, other: Vector) -> F64 { (other - self).length() }
+pub fn Vector.cross(self, other: Vector) -> F64 { @x * other.y - @y * other.x }
+
+pub fn of_dot(dot: Dot) -> Vector { at(F64(dot.x), F64(dot.y)) / F64(steps_per_point) }
+
+pub fn Vector.to_dot(self) -> Dot {
+  steps = self * F64(steps_per_point)
+  Dot {
+    x: steps.x.round().to_int_clamped(-paper_limit, paper_limit),
+    y: steps.y.round().to_int_clamped(-paper_limit, paper_limit),
+  }
+}
