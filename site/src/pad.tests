@@ -1,0 +1,45 @@
+import test_tabs { css, open_tab, role }
+import ./helpers { point, shape, write }
+
+with test_tabs
+
+// The left, top, right and bottom of a path, to the nearest point.
+fn extent(path: Str) -> List<F64> {
+  numbers = path
+    .replace("M", "")
+    .replace("Z", "")
+    .replace(",", " ")
+    .words()
+    .list()
+    .filter_map(word => word.to_float())
+  (xs, ys) = (numbers.chunks(2).map(pair => pair[0]), numbers.chunks(2).map(pair => pair[1]))
+  [xs.min(), ys.min(), xs.max(), ys.max()].filter_map(edge => edge.map(it => it.round()))
+}
+
+test "ink appears under the pointer, as wide as the nib, and stays as it was when the pen lifts" {
+  tab = open_tab("/")
+  point(tab, 300.0, 200.0)
+  tab.pointer_down()
+  point(tab, 300.0, 400.0)
+  wet = shape(tab, ".pad .wet")
+  tab.pointer_up()
+  expect shape(tab, ".pad .stroke") == wet
+
+  // The nib is 12 wide at 35°, so each corner is 4.9 across and 3.4 up from its middle.
+  expect extent(wet) == [295.0, 197.0, 305.0, 403.0]
+}
+
+test "a pointer that isn't pressed leaves no mark" {
+  tab = open_tab("/")
+  write(tab, [(300.0, 200.0), (300.0, 400.0)])
+  point(tab, 500.0, 300.0)
+  expect tab.count(css(".pad .ink path")) == 1
+}
+
+test "a finger writes too" {
+  tab = open_tab("/")
+  tab.finger_down(role(:img, "Writing pad"), 100.0, 100.0)
+  tab.finger_move(role(:img, "Writing pad"), 150.0, 180.0)
+  tab.finger_up()
+  expect tab.count(css(".pad .stroke")) == 1
+}
