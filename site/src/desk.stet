@@ -1,4 +1,5 @@
 // What's on the desk, and everything that can be done to it.
+import ./baseline
 import ./pen { Trail }
 import ./samples { Sample }
 import ./signature { Signature, Stroke }
@@ -28,5 +29,5 @@ pub fn start_over() { write([]) }
 
 fn write(take strokes: List<Stroke>) {
   @trail = none
-  @work = Signature(@work.nib, strokes, [])
+  @work = Signature(@work.nib, strokes, baseline.bodies_of(strokes))
 }

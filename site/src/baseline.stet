@@ -1,0 +1,136 @@
+// Finds the baseline of some handwriting, and the main body of the letters that stand on it.
+//
+// A ruled line through the small letters crosses the ink many times, and one above or below them
+// meets only the odd tall letter or tail. So this counts the crossings of a stack of ruled lines.
+import ./body { Body }
+import ./dots
+import ./signature { Stroke }
+import ./vector { Vector, at }
+
+const row_height = 2.0
+const least_height = 16.0
+const least_travel = 100.0
+
+// A row is in the body if it has this share of the busiest row's crossings.
+const busy_share = 0.42
+
+// The last few dots of a stroke are its tail, which may stick out beyond the body.
+const tail_dots = 7
+
+// There's one body for each line of writing, with the busiest first.
+pub fn bodies_of(strokes: [Stroke]) -> List<Body> {
+  var curves = strokes.map(stroke => stroke.dots.map(vector.of_dot)).filter(it => it.size > 1)
+  var bodies = List<Body>()
+  while not curves.is_empty() {
+    band = busiest_band(curves)
+
+    // What's left once the lines are gone is dots, bars and accents.
+    if not bodies.is_empty() and band.travel < least_travel { break }
+    bodies.push(body_in(band, curves))
+    count = curves.size
+    curves.retain(curve => not band.runs_through(curve))
+    if curves.size == count { break }
+  }
+
+  bodies
+}
+
+// A place's level is how far down it is once the slope has been taken out.
+fn level(place: Vector, slope: F64) -> F64 { place.y - slope * place.x }
+
+// `travel` is how far the pen went up and down inside the band.
+data Band { slope: F64, top: F64, bottom: F64, travel: F64 }
+
+fn Band.holds(self, place: Vector) -> Bool { @top <= level(place, @slope) <= @bottom }
+
+// A tail that only dips in from the line above doesn't count.
+fn Band.runs_through(self, curve: [Vector]) -> Bool {
+  above = curve.count(place => level(place, @slope) < (@top + @bottom) / 2.0)
+  min(above, curve.size - above) * 10 >= curve.size
+}
+
+// How many times each ruled line crosses the ink, from the one at the level `top` downward.
+data Ruling { slope: F64, top: F64, counts: List<Int> }
+
+fn rule(curves: [List<Vector>], slope: F64) -> Ruling {
+  levels = curves.map(curve => curve.map(place => level(place, slope)))
+  top = levels.filter_map(it => it.min()).min() else 0.0
+  var counts = List<Int>()
+  for curve in levels {
+    rows = curve.map(it => ((it - top) / row_height).to_int_clamped(0, 100_000))
+    for i in 1..rows.size {
+      (upper, lower) = (min(rows[i - 1], rows[i]), max(rows[i - 1], rows[i]))
+      while counts.size < lower { counts.push(0) }
+      for row in upper..lower { counts[row] += 1 }
+    }
+  }
+
+  Ruling { slope, top, counts }
+}
+
+// The crossings are packed into the fewest rows when the ruling slopes as the writing does. A short
+// name says little about its slope, so a level ruling gets the benefit of the doubt.
+fn Ruling.fit(self) -> F64 {
+  total = F64(@counts.sum() + 1)
+  F64(@counts.sum(count => count * count) + 1) / (total * total) * (1.0 - 0.6 * @slope.abs())
+}
+
+fn busiest_band(curves: [List<Vector>]) -> Band {
+  rulings = List.filled_by(41, i => rule(curves, F64(i - 20) * 0.02))
+  ruling = rulings.max_by(it => it.fit()) else panic("there are 41 rulings")
+  crossings = ruling.counts.max() else 0
+  (first, end) = busiest_rows(ruling.counts, F64(crossings) * busy_share)
+  (top, bottom) = (ruling.top + F64(first) * row_height, ruling.top + F64(end + 1) * row_height)
+  travel = F64(ruling.counts[first..end].sum()) * row_height
+  Band { slope: ruling.slope, top: min(top, bottom - least_height), bottom, travel }
+}
+
+// The run of rows whose counts are furthest above `busy` in all.
+fn busiest_rows(counts: [Int], busy: F64) -> (Int, Int) {
+  var best = (0, 0), best_surplus = 0.0, first = 0, surplus = 0.0
+  for row, count in counts {
+    if surplus <= 0.0 {
+      first = row
+      surplus = 0.0
+    }
+
+    surplus += F64(count) - busy
+    if surplus > best_surplus {
+      best = (first, row + 1)
+      best_surplus = surplus
+    }
+  }
+
+  best
+}
+
+fn body_in(band: Band, curves: [List<Vector>]) -> Body {
+  across = curves.flat_map(without_tails).filter(place => band.holds(place)).map(place => place.x)
+  anywhere = curves[0][0].x
+  top_left = at(across.min() else anywhere, band.top).to_dot()
+  bottom_right = at(across.max() else anywhere, band.bottom).to_dot()
+  Body {
+    left: top_left.x,
+    right: bottom_right.x,
+    top: top_left.y,
+    baseline: bottom_right.y,
+    slope: (band.slope * 1000.0).round().to_int_clamped(-1000, 1000),
+  }
+}
+
+fn without_tails(curve: [Vector]) -> List<Vector> {
+  tail = min(tail_dots, curve.size / 4)
+  curve[tail..curve.size - tail].map(place => place)
+}
+
+// The body's corners, clockwise from the top left. The last two are the ends of the baseline.
+pub fn corners(body: Body) -> List<Vector> {
+  slope = F64(body.slope) / 1000.0
+  places = [
+    (body.left, body.top),
+    (body.right, body.top),
+    (body.right, body.baseline),
+    (body.left, body.baseline),
+  ]
+  places.map(((x, y)) => at(F64(x), F64(y) + slope * F64(x)) / F64(dots.steps_per_point))
+}

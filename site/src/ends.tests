@@ -1,0 +1,36 @@
+import ./hands
+import ./pen
+import ./samples { Sample }
+import ./signature { Flourish }
+import ./vector { at }
+
+fn places(signature: Signature) -> List<(F64, F64)> {
+  free_ends(signature).map(end => (end.place.x.round(), end.place.y.round()))
+}
+
+test "Amelia's free ends are the foot and the bar of the A, and the tail of the last a" {
+  // The bar's other end is among the letters, and the i's dot is too small to count.
+  signature = hands.signature_of(Sample.amelia.strokes())
+  expect places(signature) == [(193.0, 366.0), (791.0, 341.0), (371.0, 290.0)]
+  [foot, tail, _] = free_ends(signature) else panic("there are three")
+  expect toward(foot.heading).x < -0.9
+  expect toward(tail.heading).x > 0.5 and toward(tail.heading).y < -0.5
+}
+
+test "an end that points straight at other ink isn't free" {
+  stem = hands.through([(900.0, 100.0), (900.0, 150.0)])
+  bar = hands.through([(880.0, 165.0), (920.0, 165.0)])
+  expect places(hands.signature_of(hands.capitals() + [stem])).has((900.0, 150.0))
+  expect not places(hands.signature_of(hands.capitals() + [stem, bar])).has((900.0, 150.0))
+}
+
+test "a flourish uses up its end, and leaves a new one only if it's open" {
+  is_open = each(true, false)
+  var signature = hands.signature_of(Sample.amelia.strokes())
+  tail = free_ends(signature)[1].place
+  dots = pen.stroke_along([tail, at(900.0, 250.0)]).dots
+  expect signature.add(Flourish { rank: :clerk, figure: :spiral, root: :letter, is_open, dots })
+    is none
+  expect not places(signature).has((791.0, 341.0))
+  expect places(signature).has((900.0, 250.0)) == is_open
+}

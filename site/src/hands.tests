@@ -1,0 +1,40 @@
+// Handwriting for the tests, in several shapes and sizes.
+import ./baseline
+import ./pen
+import ./samples { Sample }
+import ./signature { Signature, Stroke }
+import ./vector { Vector, at }
+
+pub fn signature_of(strokes: [Stroke], breadth: Int = 12, degrees: Int = 35) -> Signature {
+  Signature(pen.cut_nib(breadth, degrees), strokes, baseline.bodies_of(strokes))
+}
+
+pub fn moved(strokes: [Stroke], change: fn(Vector) -> Vector) -> List<Stroke> {
+  strokes.map(stroke => pen.stroke_along(stroke.dots.map(dot => change(vector.of_dot(dot)))))
+}
+
+pub fn through(places: [(F64, F64)]) -> Stroke {
+  pen.stroke_along(places.map(((x, y)) => at(x, y)))
+}
+
+// It rises by 15 in every 100, about the middle of the pad.
+pub fn uphill() -> List<Stroke> {
+  moved(Sample.amelia.strokes(), place => at(place.x, place.y - 0.15 * (place.x - 500.0)))
+}
+
+// The baselines are at 240 and 440.
+pub fn two_lines() -> List<Stroke> {
+  moved(Sample.henry.strokes(), place => place - at(0.0, 120.0))
+    + moved(Sample.amelia.strokes(), place => place + at(0.0, 80.0))
+}
+
+// "NEIL" in block capitals, which reach from 250 down to 350.
+pub fn capitals() -> List<Stroke> {
+  [
+    through([(300.0, 350.0), (300.0, 250.0), (370.0, 350.0), (370.0, 250.0)]),
+    through([(470.0, 250.0), (410.0, 250.0), (410.0, 350.0), (470.0, 350.0)]),
+    through([(410.0, 300.0), (455.0, 300.0)]),
+    through([(510.0, 250.0), (510.0, 350.0)]),
+    through([(555.0, 250.0), (555.0, 350.0), (620.0, 350.0)]),
+  ]
+}
