@@ -23,3 +23,8 @@ pub fn Vector.to_dot(self) -> Dot {
     y: steps.y.round().to_int_clamped(-paper_limit, paper_limit),
   }
 }
+
+pub fn Vector.turned(self, angle: F64) -> Vector {
+  (sine, cosine) = (angle.sin(), angle.cos())
+  at(@x * cosine - @y * sine, @x * sine + @y * cosine)
+}
