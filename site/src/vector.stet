@@ -28,3 +28,26 @@ pub fn Vector.turned(self, angle: F64) -> Vector {
   (sine, cosine) = (angle.sin(), angle.cos())
   at(@x * cosine - @y * sine, @x * sine + @y * cosine)
 }
+
+// An upright box.
+pub data Bounds { low: Vector, high: Vector }
+
+// The smallest box round some places, or an empty one at the origin if there are none.
+pub fn bounds_of(places: [Vector]) -> Bounds {
+  var low = places.first() else Vector {}
+  var high = low
+  for place in places {
+    low = at(min(low.x, place.x), min(low.y, place.y))
+    high = at(max(high.x, place.x), max(high.y, place.y))
+  }
+
+  Bounds { low, high }
+}
+
+pub fn Bounds.width(self) -> F64 { @high.x - @low.x }
+pub fn Bounds.height(self) -> F64 { @high.y - @low.y }
+pub fn Bounds.middle(self) -> Vector { (@low + @high) / 2.0 }
+
+pub fn Bounds.widened(self, margin: F64) -> Bounds {
+  Bounds { low: @low - margin, high: @high + margin }
+}
