@@ -1,10 +1,12 @@
 // Finds the stroke ends that a flourish could carry on from.
 import ./dots { Dot, Move }
 import ./signature { Root, Signature }
+import ./sweeps { Pose }
 import ./vector { Vector, toward }
 
-// `heading` is the way that the pen would go on.
-pub data End { place: Vector, heading: F64, root: Root }
+// The pose faces the way that the pen would go on. It has a spin if it's a flourish's that has
+// begun to curl, which is 1 for clockwise and -1 for the other way.
+pub data End { pose: Pose, spin: F64?, root: Root }
 
 // A stroke with fewer dots than this is the dot of an i, or a comma.
 const least_dots = 10
@@ -19,9 +21,9 @@ pub fn free_ends(signature: Signature) -> List<End> {
   }
 
   for flourish in signature.flourishes {
-    if flourish.is_open and flourish.dots.size >= least_dots {
-      ends.push(end_of(flourish.dots, :flourish))
-    }
+    if flourish.dots.size < least_dots { continue }
+    if flourish.loose == :both { ends.push(end_of(flourish.dots.reversed(), :flourish)) }
+    if flourish.loose != :neither { ends.push(end_of(flourish.dots, :flourish)) }
   }
 
   ends.filter(
@@ -30,19 +32,23 @@ pub fn free_ends(signature: Signature) -> List<End> {
 }
 
 fn end_of(dots: [Dot], root: Root) -> End {
-  (before, place) = (vector.of_dot(dots[dots.size - 3]), vector.of_dot(dots[dots.size - 1]))
-  End { place, heading: (place - before).angle(), root }
+  tail = dots[dots.size - least_dots..].map(vector.of_dot)
+  pose = sweeps.pose_at_end([tail[least_dots - 3], tail[least_dots - 1]])
+  turn = sweeps.within_half_turn(pose.heading - (tail[2] - tail[0]).angle())
+  End { pose, spin: if root == :flourish and turn.abs() > 0.15 { turn.sign() } else { none }, root }
 }
 
-fn End.ahead(self, distance: F64) -> Vector { @place + toward(@heading) * distance }
+fn End.ahead(self, distance: F64) -> Vector { @pose.place + toward(@pose.heading) * distance }
 
 fn is_outside(end: End, signature: Signature) -> Bool {
-  onward = Move { from: end.place.to_dot(), to: end.ahead(8.0).to_dot() }
+  onward = Move { from: end.pose.place.to_dot(), to: end.ahead(8.0).to_dot() }
   signature.bodies.all(body => body.is_clear_of(onward, signature.nib))
 }
 
+// The twin of a flourish begins within a rounding of its end, and not always at the very dot.
 fn is_unused(end: End, signature: Signature) -> Bool {
-  not signature.flourishes.any(flourish => flourish.dots.first() == end.place.to_dot())
+  starts = signature.flourishes.filter(it => it.root != :apart).filter_map(it => it.dots.first())
+  starts.all(start => vector.of_dot(start).distance_to(end.pose.place) > 1.0)
 }
 
 fn has_room(end: End, signature: Signature) -> Bool {

@@ -8,41 +8,32 @@ fn plotted(count: Int, place: fn(F64) -> Vector) -> List<Vector> {
   List.filled_by(count + 1, i => place(2.0 * F64(i) / F64(count) - 1.0))
 }
 
-// A long, shallow S.
-pub fn wave(length: F64, height: F64) -> List<Vector> {
-  plotted(60, t => at(t * length / 2.0, height * (t * pi * 0.75).sin()))
-}
-
-// How a row of loops changes in size along its length.
-pub type Swell = in_the_middle | at_the_start
-
-fn Swell.size_at(self, t: F64) -> F64 {
-  match self {
-    :in_the_middle => 0.5 + 0.5 * (-3.0 * t * t).exp()
-    :at_the_start => 0.72 - 0.3 * t
-  }
+// A piece of a circle, bent as `arched` bends it.
+pub fn arc(length: F64, radius: F64) -> List<Vector> {
+  arched(plotted(30, t => at(t * length / 2.0, 0.0)), radius)
 }
 
 // A row of loops, like a line of e's. They stand up if `height` is positive, and hang down if not.
-// `pitch` is how far apart the largest are.
-pub fn loops(count: Int, height: F64, pitch: F64, swell: Swell) -> List<Vector> {
+// The middle one is the largest, and `pitch` is how much room that takes.
+pub fn loops(count: Int, height: F64, pitch: F64) -> List<Vector> {
   orbit = at(0.48 * pitch, height / 2.0)
-  marching(count, pitch, swell, phase => at(orbit.x * phase.sin(), orbit.y * (phase.cos() - 1.0)))
+  marching(count, pitch, phase => at(orbit.x * phase.sin(), orbit.y * (phase.cos() - 1.0)))
 }
 
 // A row of figures of eight, which loop above and below the line in turn.
-pub fn eights(count: Int, height: F64, pitch: F64, swell: Swell) -> List<Vector> {
+pub fn eights(count: Int, height: F64, pitch: F64) -> List<Vector> {
   orbit = at(0.7 * pitch, height / 2.0)
-  marching(count, pitch, swell, phase => at(orbit.x * phase.sin(), orbit.y * (phase / 2.0).sin()))
+  marching(count, pitch, phase => at(orbit.x * phase.sin(), orbit.y * (phase / 2.0).sin()))
 }
 
 // The pen goes round `orbit` once for each loop while it moves along. It moves more slowly where
 // the loops are smaller, so that they all have the same shape.
-fn marching(count: Int, pitch: F64, swell: Swell, orbit: fn(F64) -> Vector) -> List<Vector> {
+fn marching(count: Int, pitch: F64, orbit: fn(F64) -> Vector) -> List<Vector> {
   steps = 48 * count
   var along = 0.0, places = List<Vector>()
   for i in 0..=steps {
-    size = swell.size_at(2.0 * F64(i) / F64(steps) - 1.0)
+    t = 2.0 * F64(i) / F64(steps) - 1.0
+    size = 0.5 + 0.5 * (-3.0 * t * t).exp()
     places.push(at(along, 0.0) + orbit(2.0 * pi * F64(i) / 48.0) * size)
     along += pitch * size / 48.0
   }
@@ -76,3 +67,5 @@ pub fn leaning(curve: [Vector], lean: F64) -> List<Vector> {
 }
 
 pub fn mirrored(curve: [Vector]) -> List<Vector> { curve.map(place => at(-place.x, place.y)) }
+
+pub fn shifted(curve: [Vector], shift: Vector) -> List<Vector> { curve.map(place => place + shift) }

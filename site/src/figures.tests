@@ -14,7 +14,7 @@ fn crossings(curve: [Vector]) -> Int {
 
 test "a row has as many loops as were asked for, standing or hanging" {
   (count, height) = (each(1, 3, 6), each(1.3, -1.3))
-  row = loops(count, height, 1.4, each(Swell.all))
+  row = loops(count, height, 1.4)
   expect crossings(row) == count
   expect row.all(place => place.y * height <= 0.0)
   expect row[0].x.is_near(-row[row.size - 1].x, 0.05)

@@ -22,10 +22,11 @@ pub fn Frame.new(signature: Signature) -> Frame {
   bounds = vector.bounds_of(corners + ink)
   middle = at(bounds.middle().x, vector.bounds_of(corners).middle().y)
 
-  // Loops that were in scale with a tiny hand would be clogged by the nib.
+  // Loops are in scale with both the letters and the whole name, unless the nib would clog them.
   nib = 2.0 * vector.of_dot(Dot { x: signature.nib.across, y: signature.nib.up }).length()
   letters = F64(body.baseline - body.top) / F64(dots.steps_per_point)
-  unit = max(max(min(letters, 80.0), bounds.width() / 9.5), max(4.5 * nib, 30.0))
+  in_scale = letters.clamp(bounds.width() / 9.5, bounds.width() / 7.0)
+  unit = max(in_scale, max(3.6 * nib, 30.0))
   Frame { middle: middle.turned(tilt), tilt, unit, span: max(bounds.width() / unit, 6.0) }
 }
 

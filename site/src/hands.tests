@@ -5,7 +5,7 @@ import ./samples { Sample }
 import ./signature { Signature, Stroke }
 import ./vector { Vector, at }
 
-pub fn signature_of(strokes: [Stroke], breadth: Int = 12, degrees: Int = 35) -> Signature {
+pub fn signature_of(strokes: [Stroke], breadth: Int = 14, degrees: Int = 35) -> Signature {
   Signature(pen.cut_nib(breadth, degrees), strokes, baseline.bodies_of(strokes))
 }
 

@@ -1,9 +1,28 @@
 // Works out the shape that a flat nib leaves on the paper, as the data of an SVG path.
 import ./dots { Dot, move_to }
 import ./nib { Nib }
+import ./signature { Flourish }
 import ./vector { Vector, at }
 
 pub fn of_stroke(dots: [Dot], nib: Nib) -> Text { swept(dots, nib, _ => 1.0) }
+
+// A flourish is drawn with part of the nib, and more of it at each rank. The pen settles onto the
+// paper and lifts off it gradually, unless it's carrying on from a letter. Only its first `count`
+// dots are drawn.
+pub fn of_flourish(flourish: Flourish, nib: Nib, count: Size) -> Text {
+  size = flourish.dots.size
+  weight = 0.68 + 0.04 * F64(Int(flourish.rank))
+  at_start = if flourish.root == :letter { 1.0 } else { 0.2 }
+  swept(flourish.dots[..min(count, size)], nib, i => {
+    settled = at_start + (weight - at_start) * eased(F64(i) / 18.0)
+    settled * (0.2 + 0.8 * eased(F64(size - 1 - i) / 26.0))
+  })
+}
+
+fn eased(progress: F64) -> F64 {
+  t = progress.clamp(0.0, 1.0)
+  t * t * (3.0 - 2.0 * t)
+}
 
 // The nib sweeps one ribbon for as long as the same face of it leads. Every ribbon is wound the
 // same way, since two that were wound in opposite ways would leave a hole where they overlap.

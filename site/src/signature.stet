@@ -8,13 +8,15 @@ import ./ranks { Rank }
 // What the pen wrote between touching the paper and leaving it.
 pub data Stroke { dots: List<Dot> }
 
-pub type Figure = spiral | underline | loops | knot | scroll | crown
+pub type Figure = underline | swash | garland | knot | ribbon | loop | crown | scroll | spiral
 
 // A flourish carries on from the end of a letter or of another flourish, or else stands apart.
 pub type Root = letter | flourish | apart
 
-// One that's open ends in mid-sweep, so a later signing can carry it on.
-pub data Flourish { rank: Rank, figure: Figure, root: Root, is_open: Bool, dots: List<Dot> }
+// Which ends of a flourish stop in mid-sweep, so that a later signing can carry them on.
+pub type Loose = neither | last | both
+
+pub data Flourish { rank: Rank, figure: Figure, root: Root, loose: Loose, dots: List<Dot> }
 
 pub type Objection = enters_the_letters | thick_crosses_thick
 

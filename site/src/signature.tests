@@ -6,7 +6,7 @@ const slanted = Nib { across: 50, up: 50 }
 fn line(places: [(Coordinate, Coordinate)]) -> List<Dot> { places.map(((x, y)) => Dot { x, y }) }
 
 fn flourish_through(places: [(Coordinate, Coordinate)], rank: Rank = :clerk) -> Flourish {
-  Flourish { rank, figure: :loops, root: :apart, is_open: false, dots: line(places) }
+  Flourish { rank, figure: :garland, root: :apart, loose: :neither, dots: line(places) }
 }
 
 // One thick stroke comes down out of the letters, and ends well below them.

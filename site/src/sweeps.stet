@@ -1,6 +1,7 @@
-// The two movements that flourishes begin and end with: winding up into a curl, and swinging from
-// one place round to another. Both bend gradually, as an arm does, and on ovals, not circles.
-// Lengths here are in the units of a Frame, where a small letter is about 1 high.
+// The movements that flourishes begin and end with: winding up into a curl, turning about in a
+// loop, and swinging from one place round to another. They bend gradually, as an arm does, and on
+// ovals, not circles. Lengths here are in the units of a Frame, where a small letter is about 1
+// high.
 import math { pi }
 import ./vector { Vector, at, toward }
 
@@ -12,6 +13,14 @@ pub fn pose_at_end(curve: [Vector]) -> Pose {
 
   place = curve[curve.size - 1]
   Pose { place, heading: (place - curve[curve.size - 2]).angle() }
+}
+
+// How sharply the curve turns at `curve[i]`, as one over the radius. Clockwise is positive.
+pub fn bend_at(curve: [Vector], i: Int) -> F64 {
+  require 1 <= i < curve.size - 1
+
+  (before, after) = (curve[i] - curve[i - 1], curve[i + 1] - curve[i])
+  within_half_turn(after.angle() - before.angle()) / max((before + after).length() / 2.0, 0.001)
 }
 
 // The movements are worked out on circles, and then stretched sideways by this much.
@@ -44,13 +53,32 @@ pub fn Curl.drawn_from(self, from: Pose) -> List<Vector> {
   }
 
   steps = (@turns * 60.0).to_int_clamped(1, 600)
-  eye = max(@radius * 0.36.pow(@turns), min(0.11, @radius))
+  eye = max(@radius * 0.38.pow(@turns), min(0.13, @radius))
   for i in 0..steps {
     radius = @radius * (eye / @radius).pow(F64(i) / F64(steps))
     places.push(advance(edit pose, radius * pi / 30.0, @spin * pi / 30.0))
   }
 
   places
+}
+
+// Runs on for `length`, making a loop on the way that crosses itself and sends the pen back the way
+// it came, a little to one side. It swerves by the angle `swerve` before and after the loop.
+pub fn turnabout(from: Pose, length: F64, swerve: F64, spin: F64) -> List<Vector> {
+  var pose = squeezed(from), places = List<Vector>()
+  for i in 0..80 {
+    t = (F64(i) + 0.5) / 80.0
+    bend = (pi + 2.0 * swerve) * bump(t, 0.52, 0.16)
+      - swerve * (bump(t, 0.1, 0.12) + 0.7 * bump(t, 0.95, 0.12))
+    places.push(advance(edit pose, length / 80.0, spin * bend / 80.0))
+  }
+
+  places
+}
+
+// A bell curve whose area is 1.
+fn bump(t: F64, middle: F64, width: F64) -> F64 {
+  (-((t - middle) / width).powi(2)).exp() / (width * pi.sqrt())
 }
 
 fn advance(edit pose: Pose, distance: F64, turn: F64) -> Vector {
@@ -62,11 +90,11 @@ fn advance(edit pose: Pose, distance: F64, turn: F64) -> Vector {
 const swing_steps = 48
 
 // The places between two poses, along an Euler spiral, which is the curve whose bend changes at a
-// steady rate. It's none if that would wander too far. `winding` adds whole turns at the start.
-pub fn swing(from: Pose, to: Pose, winding: Int) -> List<Vector>? {
+// steady rate. It's none if that would wander too far.
+pub fn swing(from: Pose, to: Pose) -> List<Vector>? {
   (start, end) = (squeezed(from), squeezed(to))
   chord = end.place - start.place
-  first = within_half_turn(start.heading - chord.angle()) + 2.0 * pi * F64(winding)
+  first = within_half_turn(start.heading - chord.angle())
   last = within_half_turn(end.heading - chord.angle())
   headings = try closing_headings(first, last)
   progress = headings.sum(heading => heading.cos())

@@ -21,14 +21,13 @@ test "a curl sets off the way the pen was going, and winds the way it's told" {
 test "a swing leaves and arrives without a corner" (leaving: u8, arriving: u8) {
   from = Pose { place: at(0.0, 0.0), heading: F64(leaving) / 40.0 }
   to = Pose { place: at(5.0, 2.0), heading: F64(arriving) / 40.0 }
-  between = swing(from, to, 0) else return
+  between = swing(from, to) else return
   expect within_half_turn((between[0] - from.place).angle() - from.heading).abs() < 0.35
   expect within_half_turn(pose_at_end(between + [to.place]).heading - to.heading).abs() < 0.35
 }
 
 test "a swing turns back on itself to reach the line below" {
   from = Pose { place: at(0.0, 0.0), heading: 0.0 }
-  between =
-    swing(from, Pose { place: at(0.0, 2.0), heading: pi }, 0) else panic("it's half an oval")
+  between = swing(from, Pose { place: at(0.0, 2.0), heading: pi }) else panic("it's half an oval")
   expect between.map(place => place.x).max()?.is_near(oval, 0.01) == true
 }

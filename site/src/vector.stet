@@ -12,6 +12,7 @@ pub fn toward(angle: F64) -> Vector { at(angle.cos(), angle.sin()) }
 pub fn Vector.angle(self) -> F64 { @y.atan2(@x) }
 pub fn Vector.length(self) -> F64 { (@x * @x + @y * @y).sqrt() }
 pub fn Vector.distance_to(self, other: Vector) -> F64 { (other - self).length() }
+pub fn Vector.dot(self, other: Vector) -> F64 { @x * other.x + @y * other.y }
 pub fn Vector.cross(self, other: Vector) -> F64 { @x * other.y - @y * other.x }
 
 pub fn of_dot(dot: Dot) -> Vector { at(F64(dot.x), F64(dot.y)) / F64(steps_per_point) }

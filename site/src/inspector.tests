@@ -1,0 +1,51 @@
+// A slow, plain check of the brief's rules. It works in floats and angles, and shares no code with
+// the Signature's own checks.
+import ./baseline
+import ./signature { Signature }
+import ./vector { Vector, at }
+
+data Piece { from: Vector, to: Vector }
+
+fn corner_of(signature: Signature) -> Vector {
+  at(F64(signature.nib.across), -F64(signature.nib.up)) / 10.0
+}
+
+fn pieces_of(line: [Vector]) -> List<Piece> {
+  List.filled_by(max(line.size - 1, 0), i => Piece { from: line[i], to: line[i + 1] })
+}
+
+fn intersect(a: Piece, b: Piece) -> Bool {
+  (run, other_run, gap) = (a.to - a.from, b.to - b.from, b.from - a.from)
+  (t, u) = (gap.cross(other_run) / run.cross(other_run), gap.cross(run) / run.cross(other_run))
+  0.001 < t < 0.999 and 0.001 < u < 0.999
+}
+
+// How many times a flourish's thick line crosses another thick line.
+pub fn blots(signature: Signature) -> Int {
+  slant = corner_of(signature).angle()
+  written = signature.strokes.flat_map(it => pieces_of(it.dots.map(vector.of_dot)))
+  added = signature.flourishes.flat_map(it => pieces_of(it.dots.map(vector.of_dot)))
+  var thick = written.filter(piece => is_thick(piece, slant)), count = 0
+  for piece in added.filter(piece => is_thick(piece, slant)) {
+    count += thick.count(other => intersect(piece, other))
+    thick.push(piece)
+  }
+
+  count
+}
+
+fn is_thick(piece: Piece, slant: F64) -> Bool {
+  ((piece.to - piece.from).angle() - slant).sin().abs() > 0.5001
+}
+
+// How many times the nib's middle or a corner of it is inside a body while drawing a flourish.
+pub fn trespasses(signature: Signature) -> Int {
+  corner = corner_of(signature)
+  places = signature.flourishes.flat_map(it => it.dots.map(vector.of_dot))
+  ink = places.flat_map(place => [place - corner, place, place + corner])
+  signature.bodies.sum(body => {
+    outline = baseline.corners(body)
+    edges = pieces_of(outline + [outline[0]])
+    ink.count(place => edges.all(edge => (edge.to - edge.from).cross(place - edge.from) > 0.0))
+  })
+}

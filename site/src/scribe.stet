@@ -1,0 +1,97 @@
+// Signs a name at its next rank. The scribe only proposes: it drafts each ornament many times, and
+// offers the drafts to the Signature, best first, until one is accepted.
+import ./dice { Dice }
+import ./dots { Dot }
+import ./drafts { Draft }
+import ./ends { End }
+import ./frame { Frame }
+import ./judge { Judge }
+import ./ornaments { Ornament }
+import ./ranks { Rank }
+import ./signature { Flourish, Objection, Root, Signature }
+
+// A draft that looked better than the one that was kept, but broke a rule.
+pub data Rejection { dots: List<Dot>, objection: Objection }
+
+// `grown` is `earlier` with nothing changed, but for some more flourishes of this rank.
+spec fn has_grown(grown: Signature, earlier: Signature, rank: Rank?) -> Bool {
+  count = earlier.flourishes.size
+  grown.strokes == earlier.strokes
+    and grown.nib == earlier.nib
+    and grown.bodies == earlier.bodies
+    and grown.flourishes.size >= count
+    and (every i in 0..count { grown.flourishes[i] == earlier.flourishes[i] })
+    and (every i in count..grown.flourishes.size { grown.flourishes[i].rank == rank })
+}
+
+// This adds nothing to blank paper, or to an emperor's signature.
+pub fn sign(edit signature: Signature, seed: Int) -> List<Rejection> {
+  // The handwriting is never altered, and each signing keeps all the flourishes of the one before.
+  claim has_grown(signature, old signature, (old signature).rank().next())
+
+  rank = signature.rank().next() else return []
+  if signature.bodies.is_empty() { return [] }
+
+  frame = Frame(signature)
+  var scribe = Scribe { rank, frame, judge: Judge(signature, frame), dice: Dice(seed) }
+  for ornament in ornaments.due_to(rank) {
+    invariant scribe.rank == rank and has_grown(signature, old signature, rank)
+
+    scribe.add_best(ornament, edit signature)
+  }
+
+  // If the rank's own ornaments all had to stand apart, any free end will do for a spiral.
+  if not signature.flourishes.any(it => it.rank == rank and it.root != :apart) {
+    scribe.add_best(:finial, edit signature)
+  }
+
+  scribe.rejections
+}
+
+type Scribe { rank: Rank, frame: Frame, judge: Judge, dice: Dice, rejections: List<Rejection> = [] }
+
+fn Scribe.add_best(edit self, ornament: Ornament, edit signature: Signature) {
+  claim @rank == old @rank and has_grown(signature, old signature, @rank)
+
+  lines = @best_allowed(ornament, signature)
+  for (root, dots) in lines {
+    invariant @rank == old @rank and has_grown(signature, old signature, @rank)
+
+    flourish = Flourish { rank: @rank, figure: ornament.figure, root, loose: ornament.loose, dots }
+    if signature.add(flourish) is none { @judge.note(@frame.curve_of(dots)) }
+  }
+}
+
+// The lines of the best draft that breaks no rule. Half of a pair would spoil the balance, so if
+// either half is rejected, both are.
+fn Scribe.best_allowed(
+  edit self,
+  ornament: Ornament,
+  signature: Signature,
+) -> List<(Root, List<Dot>)> {
+  for draft in @drafts_of(ornament, signature) {
+    lines = draft.lines.map(line => @frame.dots_of(line))
+    rejected =
+      lines.filter_map(dots => Rejection { dots, objection: try signature.objection_to(dots) })
+    if rejected.is_empty() { return lines.map(dots => (draft.root, dots)) }
+    @rejections.extend(rejected)
+  }
+
+  []
+}
+
+// The best come first. A spiral is only a grace note, so it's left out unless it has plenty of
+// room.
+fn Scribe.drafts_of(edit self, ornament: Ornament, signature: Signature) -> List<Draft> {
+  (attempts, most_crowding) = if ornament.figure == :spiral { (120, 3.0) } else { (360, 60.0) }
+  free = ends.free_ends(signature).map(end => End { ..end, pose: @frame.pose_of(end.pose) })
+  var judged = List<(F64, Draft)>()
+  for _ in 0..attempts {
+    draft = drafts.attempt(ornament, @frame.span, free, @judge.space, edit @dice) else continue
+    cost = @judge.cost_of(draft, most_crowding) else continue
+    judged.push((cost, draft))
+  }
+
+  judged.sort_by(it => it.0.ordered_bits())
+  judged.map(it => it.1)
+}

@@ -1,0 +1,75 @@
+import ./hands
+import ./inspector
+import ./samples { Sample }
+import ./signature { Stroke }
+import ./vector
+
+// Signs all the way up, and checks every rule on the way.
+fn crowned(take signature: Signature, seed: Int) -> Signature {
+  for rank in Rank.all[1..] {
+    before = copy signature
+    _ = sign(edit signature, seed + Int(rank))
+    expect signature.rank() == rank
+    expect signature.strokes == before.strokes
+    expect signature.flourishes_at(before.rank()) == before.flourishes
+  }
+
+  expect inspector.blots(signature) == 0 and inspector.trespasses(signature) == 0
+  signature
+}
+
+fn ink_of(flourishes: [Flourish], frame: Frame) -> List<vector.Vector> {
+  flourishes.flat_map(flourish => frame.curve_of(flourish.dots))
+}
+
+test "a sample name rises to emperor, in balance, carrying on from a free end at every rank" {
+  set_time_limit(120s)
+  signature = crowned(hands.signature_of(each(Sample.all).strokes()), 7)
+  for rank in Rank.all[1..] {
+    expect signature.flourishes.any(it => it.rank == rank and it.root != :apart)
+  }
+
+  ink = ink_of(signature.flourishes, Frame(signature))
+  expect (ink.sum(place => place.x) / F64(ink.size)).abs() < 0.5
+}
+
+test "a clerk's underline runs under the name, from one of its free ends" {
+  var signature = hands.signature_of(each(Sample.all).strokes())
+  starts = ends.free_ends(signature).map(end => end.pose.place.to_dot())
+  _ = sign(edit signature, each(1, 2, 3))
+  [underline] = signature.flourishes else panic("a clerk has one flourish")
+  expect starts.has(underline.dots[0])
+  frame = Frame(signature)
+  below = vector.bounds_of(ink_of([underline], frame).filter(place => place.y > 0.5))
+  expect below.low.x < 0.0 < below.high.x and below.width() > frame.span / 2.0
+}
+
+test "awkward handwriting rises to emperor too" {
+  set_time_limit(120s)
+  dab = [hands.through([(500.0, 300.0), (502.0, 304.0)])]
+  dash = [hands.through([(0.0, 620.0), (1000.0, 620.0)])]
+  pole = [hands.through([(0.0, 0.0), (0.0, 620.0)])]
+  strokes: List<Stroke> = each(hands.uphill(), hands.two_lines(), hands.capitals(), dab, dash, pole)
+  _ = crowned(hands.signature_of(strokes), 11)
+}
+
+test "the rules hold for the narrowest and the broadest nib, at either extreme of slant" {
+  set_time_limit(120s)
+  (breadth, degrees) = (each(9, 19), each(25, 45))
+  _ = crowned(hands.signature_of(Sample.henry.strokes(), breadth: breadth, degrees: degrees), 5)
+}
+
+test "any scribble can be signed" (first: [(u8, u8); 5], second: [(u8, u8); 3], seed: u8) {
+  set_time_limit(120s)
+  lines: List<List<(u8, u8)>> = [first, second]
+  strokes = lines.map(line => hands.through(line.map(((x, y)) => (F64(x) * 3.9, F64(y) * 2.4))))
+  var signature = hands.signature_of(strokes)
+  _ = sign(edit signature, seed)
+  expect signature.rank() == :clerk
+  expect inspector.blots(signature) == 0 and inspector.trespasses(signature) == 0
+}
+
+test "blank paper can't be signed" {
+  var signature = hands.signature_of([])
+  expect sign(edit signature, 1).is_empty() and signature.flourishes.is_empty()
+}
