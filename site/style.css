@@ -1,8 +1,94 @@
 @import "stet/look";
 
-@palette { color: #8c2a24; gray: warm }
+@palette { color: #d2a94f; gray: warm }
 
-.pad svg { display: block; width: 100%; touch-action: none; cursor: crosshair }
+:root {
+  --font-sans: "Iowan Old Style", "Palatino Linotype", Palatino, "Book Antiqua", Georgia, serif;
+  --font-heading: var(--font-sans);
+  --font-size: 16px;
+  --radius: 4px;
+  --gold: #dcb968;
+  --paper: #faf3e1;
+  --pencil: #7b6b4c;
+}
+
+html { background: radial-gradient(120rem 60rem at 40% 10rem, #24403a, #101d1b) #101d1b }
+body { background: none }
+
+main {
+  --letters: #1c1d2b;
+  --flourishes: #8f2320;
+  max-width: 78rem;
+  margin-inline: auto;
+  padding: 1.25rem clamp(0.75rem, 3vw, 2rem) 4rem;
+  background: none;
+}
+
+main > header { margin-bottom: 1.25rem; text-align: center }
+main > header p { margin: 0.2rem 0 0; color: var(--muted-foreground) }
+h1 { margin: 0; font-size: clamp(1.6rem, 4.5vw, 2.5rem); font-weight: 400 }
+h1 em { color: var(--gold) }
+
+.paper {
+  border-radius: 2px;
+  background: radial-gradient(closest-corner, var(--paper) 60%, #f1e6ca);
+  box-shadow: 0 1px 2px #0008, 0 14px 40px #0007;
+  color: var(--letters);
+}
 
 /* A nib moving edgewise still leaves a hairline, which the outline's own stroke draws. */
-.ink { fill: currentColor; stroke: currentColor; stroke-width: 1.1; stroke-linejoin: round }
+.ink { fill: currentColor; stroke: currentColor; stroke-width: 1.3; stroke-linejoin: round }
+.flourishes { color: var(--flourishes) }
+.quill { fill: #d9b45c; stroke: #6b5220 }
+.quill .holder { fill: #2b2320; stroke: none }
+.quill .slit { fill: none; stroke-width: 1.6 }
+
+/* The desk */
+
+.desk {
+  display: grid;
+  grid-template: "pad standing" auto "pad tools" 1fr "toolbar tools" auto / minmax(0, 1fr) 18.5rem;
+  gap: 0.75rem 2rem;
+}
+
+.pad { grid-area: pad; position: relative; align-self: start; user-select: none }
+.pad svg { display: block; width: 100%; touch-action: none; cursor: crosshair }
+.pad.signed svg { touch-action: auto; cursor: default }
+.guide { stroke: #cdbb92; stroke-width: 1.5; stroke-dasharray: 2 7; transition: opacity 0.4s }
+.signed .guide { opacity: 0 }
+
+@media (prefers-reduced-motion: no-preference) {
+  .signed .camera { transition: translate 0.7s, scale 0.7s }
+}
+
+.invitation {
+  position: absolute;
+  inset: auto 0 43%;
+  margin: 0;
+  color: var(--pencil);
+  font-size: clamp(1.3rem, 3.4vw, 2.4rem);
+  font-style: italic;
+  text-align: center;
+  pointer-events: none;
+}
+
+.toolbar { grid-area: toolbar; display: flex; flex-wrap: wrap; gap: 0.5rem 1rem; justify-content: space-between }
+.toolbar .row { --gap: 0.35rem }
+
+.standing { grid-area: standing; display: grid; gap: 0.6rem; text-align: center }
+.standing h2 { margin: 0; color: var(--gold); font-size: 2.1rem; font-style: italic; font-weight: 400 }
+.standing p { margin: 0.15rem 0 0 }
+.standing [role="status"] { min-height: 7.4rem }
+.added { color: var(--muted-foreground); font-size: 0.9rem }
+.sign { min-height: 3.25rem; font-size: 1.15rem }
+
+.pips { display: flex; gap: 0.8rem; justify-content: center; margin: 0.5rem 0 0; padding: 0; list-style: none }
+.pips li { width: 0.55rem; height: 0.55rem; margin: 0; border: 1px solid var(--gold); rotate: 45deg }
+.pips .reached { background: var(--gold) }
+
+@media (max-width: 56rem) {
+  .desk { grid-template: "pad" "standing" "toolbar" "tools" / minmax(0, 1fr) }
+  .sign { order: -1 }
+  .standing [role="status"] { min-height: 6rem }
+  .toolbar { justify-content: center }
+}

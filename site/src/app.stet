@@ -1,14 +1,18 @@
-import ./desk
+import widgets/toasts
 import ./pad { Pad }
-import ./samples { Sample }
+import ./panel { Standing, Toolbar }
 
 view Page() {
-  <main>
-    <h1>"An Ever Grander Signature"</h1>
-    <Pad/>
-    for sample in Sample.all {
-      <button on.click={desk.borrow(sample)}>{sample.title}</button>
-    }
-    <button disabled={desk.is_blank} on.click={desk.start_over()}>"New name"</button>
+  <main class="dark">
+    <header>
+      <h1>"An " <em>"Ever Grander"</em> " Signature"</h1>
+      <p>"Write a name once. Then sign it again and again, and watch it rise in the world."</p>
+    </header>
+    <div class="desk">
+      <Pad/>
+      <Standing/>
+      <Toolbar/>
+    </div>
+    <toasts.ToastList/>
   </main>
 }

@@ -1,18 +1,34 @@
 // What's on the desk, and everything that can be done to it.
+import widgets/toasts
 import ./baseline
 import ./pen { Trail }
 import ./samples { Sample }
+import ./scribe
 import ./signature { Signature, Stroke }
 import ./vector { Vector }
 
-pub var work = Signature(pen.cut_nib(12, 35), [], [])
+pub var work = Signature(pen.cut_nib(14, 35), [], [])
 pub var trail: Trail? = none
 
+// How much of the latest signing has been drawn, from 0 to 1.
+pub var drawn = 1.0
+
+pub live rank = @work.rank()
 pub live is_blank = @work.strokes.is_empty()
+pub live is_signed = @rank != :plain
+pub live can_sign = not @is_blank and @rank != :emperor
 
 // Only one pointer writes at a time, so a second finger leaves no mark.
 pub fn put_pen_down(pointer: Int, place: Vector) {
-  if @trail is none { @trail = Trail(pointer, place) }
+  lift_pen(pointer)
+  if @is_signed { remind() } else if @trail is none { @trail = Trail(pointer, place) }
+}
+
+action remind() {
+  skip if running
+
+  toasts.show("A name that has been signed can't be written on.", duration: 4s)
+  await sleep(4s)
 }
 
 pub fn move_pen(pointer: Int, place: Vector) {
@@ -27,7 +43,40 @@ pub fn borrow(sample: Sample) { write(sample.strokes()) }
 
 pub fn start_over() { write([]) }
 
-fn write(take strokes: List<Stroke>) {
+fn write(strokes: [Stroke]) {
+  change_to(Signature(@work.nib, strokes, baseline.bodies_of(strokes)))
+}
+
+pub fn sign() {
+  if not @can_sign { return }
+  var grander = copy @work
+  _ = scribe.sign(edit grander, Random.below(1_000_000_000))
+  if grander.rank() == @rank {
+    toasts.show("No flourish would fit that time. Try signing again.", kind: :warning)
+    return
+  }
+
+  change_to(grander)
+  draw_slowly()
+}
+
+// A stroke that's half written belongs to what was there before, so it goes too.
+fn change_to(take signature: Signature) {
+  @work = signature
   @trail = none
-  @work = Signature(@work.nib, strokes, baseline.bodies_of(strokes))
+  draw_slowly.stop()
+  @drawn = 1.0
+}
+
+action draw_slowly() {
+  restart if running
+
+  if Window.matches_media("(prefers-reduced-motion: reduce)") { return }
+  milliseconds = 1100.0 + 200.0 * F64(Int(@rank))
+  @drawn = 0.0
+  start = await Window.next_frame()
+  while @drawn < 1.0 {
+    now = await Window.next_frame()
+    @drawn = min((now - start) / milliseconds, 1.0)
+  }
 }

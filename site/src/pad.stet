@@ -1,5 +1,7 @@
 // The paper that's written on.
 import ./desk
+import ./framing
+import ./ink { Ink }
 import ./outline
 import ./pen { pad_height, pad_width }
 import ./vector { Vector, at }
@@ -9,7 +11,9 @@ fn place_of(pointer: PointerEvent) -> Vector {
 }
 
 pub view Pad() {
-  <div class="pad">
+  live camera = framing.camera_for(desk.work)
+
+  <div class="pad paper" class.signed={desk.is_signed}>
     <svg
       viewBox="0 0 {pad_width} {pad_height}"
       role="img"
@@ -19,14 +23,20 @@ pub view Pad() {
       on.pointerup={desk.lift_pen(event.id)}
       on.pointercancel={desk.lift_pen(event.id)}
     >
-      <g class="ink">
-        for i, stroke in desk.work.strokes key i {
-          <path class="stroke" d={outline.of_stroke(stroke.dots, desk.work.nib)}/>
-        }
-        if desk.trail is some(trail) {
-          <path class="wet" d={outline.of_stroke(trail.stroke().dots, desk.work.nib)}/>
-        }
+      <path class="guide" d="M70 360 H930"/>
+      <g
+        class="camera"
+        style.translate="{@camera.shift.x}px {@camera.shift.y}px"
+        style.scale={@camera.scale}
+      >
+        <Ink signature={desk.work} rank={desk.rank} drawn={desk.drawn}/>
       </g>
+      if desk.trail is some(trail) {
+        <path class="ink wet" d={outline.of_stroke(trail.stroke().dots, desk.work.nib)}/>
+      }
     </svg>
+    if desk.is_blank and desk.trail is none {
+      <p class="invitation">"Write a name here"</p>
+    }
   </div>
 }

@@ -25,15 +25,15 @@ test "ink appears under the pointer, as wide as the nib, and stays as it was whe
   tab.pointer_up()
   expect shape(tab, ".pad .stroke") == wet
 
-  // The nib is 12 wide at 35°, so each corner is 4.9 across and 3.4 up from its middle.
-  expect extent(wet) == [295.0, 197.0, 305.0, 403.0]
+  // The nib is 14 wide at 35°, so each corner is 5.7 across and 4.0 up from its middle.
+  expect extent(wet) == [294.0, 196.0, 306.0, 404.0]
 }
 
 test "a pointer that isn't pressed leaves no mark" {
   tab = open_tab("/")
   write(tab, [(300.0, 200.0), (300.0, 400.0)])
   point(tab, 500.0, 300.0)
-  expect tab.count(css(".pad .ink path")) == 1
+  expect tab.count(css(".pad .stroke, .pad .wet")) == 1
 }
 
 test "a finger writes too" {

@@ -1,14 +1,14 @@
 // Each signing raises a signature by one rank.
-pub table Rank | title: Str   | style: Str {
-  plain        | "As written" | "just as it was written"
-  clerk        | "Clerk"      | "a Clerk"
-  notary       | "Notary"     | "a Notary"
-  alderman     | "Alderman"   | "an Alderman"
-  knight       | "Knight"     | "a Knight"
-  baron        | "Baron"      | "a Baron"
-  duke         | "Duke"       | "a Duke"
-  monarch      | "Monarch"    | "a Monarch"
-  emperor      | "Emperor"    | "an Emperor"
+pub table Rank | title: Str   | style: Str    | motto: Str {
+  plain        | "As written" | "written"     | "An honest name, with everything still ahead of it."
+  clerk        | "Clerk"      | "a Clerk"     | "Good for receipts and small parcels."
+  notary       | "Notary"     | "a Notary"    | "Witnessed, and rather pleased about it."
+  alderman     | "Alderman"   | "an Alderman" | "Has opened a bridge."
+  knight       | "Knight"     | "a Knight"    | "No forger would have the patience."
+  baron        | "Baron"      | "a Baron"     | "Owns the land on both sides."
+  duke         | "Duke"       | "a Duke"      | "Will be needing a larger envelope."
+  monarch      | "Monarch"    | "a Monarch"   | "Whatever is written above this is law."
+  emperor      | "Emperor"    | "an Emperor"  | "The sun never sets on it."
 }
 
 pub fn Rank.next(self) -> Rank? { Rank.all.get(Int(self) + 1) }

@@ -1,0 +1,59 @@
+// The signing button, and what the signature has become.
+import icons { Icon }
+import ./desk
+import ./ranks { Rank }
+import ./samples { Sample }
+import ./wording
+
+pub view Standing() {
+  <section class="standing" aria-label="Rank">
+    <ol class="pips" aria-hidden="true">
+      for rank in Rank.all[1..] {
+        <li class.reached={Int(rank) <= Int(desk.rank)}></li>
+      }
+    </ol>
+    <div role="status">
+      if desk.is_blank {
+        <h2>"A blank page"</h2>
+        <p class="motto">"Write with a mouse, a pen or a finger."</p>
+        <p class="added">"Large, joined-up letters do best."</p>
+      } else {
+        <h2>{desk.rank.title}</h2>
+        <p class="motto">{desk.rank.motto}</p>
+        <p class="added">
+          if desk.is_signed {
+            "Added {wording.latest_additions(desk.work)}."
+          } else {
+            "Finish writing, and then sign."
+          }
+        </p>
+      }
+    </div>
+    <button class="primary sign" disabled={not desk.can_sign} on.click={desk.sign()}>
+      if desk.rank.next() is some(next) {
+        <Icon name={icons.pen_tool}/>
+        "Sign as {next.style}"
+      } else {
+        <Icon name={icons.crown}/>
+        "There is no one grander"
+      }
+    </button>
+  </section>
+}
+
+pub view Toolbar() {
+  <div class="toolbar">
+    <div class="row" role="group" aria-label="Sample names">
+      <span class="muted">"Or borrow a name:"</span>
+      for sample in Sample.all {
+        <button class="small" on.click={desk.borrow(sample)}>{sample.title}</button>
+      }
+    </div>
+    <div class="row">
+      <button class="ghost small" disabled={desk.is_blank} on.click={desk.start_over()}>
+        <Icon name={icons.file}/>
+        "New name"
+      </button>
+    </div>
+  </div>
+}

@@ -1,0 +1,31 @@
+// What the page says about a signature.
+import ./signature { Figure, Signature }
+
+// Lists what the latest signing added, as in "a swash and two spirals".
+pub fn latest_additions(signature: Signature) -> Text {
+  var counts = Map<Figure, Int>()
+  for flourish in signature.flourishes {
+    if flourish.rank == signature.rank() { counts.get_or_insert(flourish.figure, 0) += 1 }
+  }
+
+  listed(counts.map((figure, count) => counted(figure, count)))
+}
+
+fn counted(figure: Figure, count: Int) -> Text {
+  match count {
+    1 => if figure == :underline { "an underline" } else { "a {figure.name}" }
+    2 => "two {figure.name}s"
+    3 => "three {figure.name}s"
+    else => "{count} {figure.name}s"
+  }
+}
+
+fn listed(items: [Text]) -> Text {
+  if items.size < 2 { return items.join("") }
+  "{items[..items.size - 1].join(", ")} and {items[items.size - 1]}"
+}
+
+expect listed([counted(:underline, 1)]) == "an underline"
+
+expect listed([counted(:loop, 2), counted(:crown, 1), counted(:spiral, 3)])
+  == "two loops, a crown and three spirals"
