@@ -10,7 +10,7 @@ import ./sweeps { Curl, Pose, bend_at, pose_at_end }
 import ./vector { Vector, at, toward }
 
 // `strain` is how far the pen had to go out of its way, and how awkwardly it had to turn.
-pub data Draft { root: Root, lines: List<List<Vector>>, strain: F64 }
+pub data Draft { ornament: Ornament, root: Root, lines: List<List<Vector>>, strain: F64 }
 
 // One attempt at an ornament, which may come to nothing.
 pub fn attempt(
@@ -36,31 +36,35 @@ pub fn attempt(
   draft(:apart, shifted(whole, shift), ornament, straying(shift, sketch.outward))
 }
 
+// Ends that mirror each other are only carried on together, and from the right-hand one.
 fn suits(end: End, ornament: Ornament, ends: [End]) -> Bool {
   match ornament {
     :crown | :brackets => false
     :tendril => end.root == :letter
-    _ if ornament.is_paired => has_twin(end, ends)
-    else => true
+    _ if ornament.is_paired => has_twin(end, ends) and end.pose.place.x > 0.0
+    else => not has_twin(end, ends)
   }
 }
 
-// Whether the end is on the right, and has a mirror image on the left.
 fn has_twin(end: End, ends: [End]) -> Bool {
   image = at(-end.pose.place.x, end.pose.place.y)
   end.root == :flourish
-    and image.x < 0.0
-    and ends.any(other => other.pose.place.distance_to(image) < 0.01)
+    and ends.any(other => other != end and other.pose.place.distance_to(image) < 0.01)
 }
 
 fn draft(root: Root, take line: List<Vector>, ornament: Ornament, strain: F64) -> Draft {
-  Draft { root, lines: if ornament.is_paired { [line, mirrored(line)] } else { [line] }, strain }
+  Draft {
+    ornament,
+    root,
+    lines: if ornament.is_paired { [line, mirrored(line)] } else { [line] },
+    strain,
+  }
 }
 
 // An end that has already begun to curl just winds on. A larger spiral is the less strained.
 fn spiral(end: End, ornament: Ornament, edit dice: Dice) -> Draft {
   largest = if ornament.is_paired { 1.15 } else { 0.95 }
-  radius = largest * dice.between(0.4, 1.0)
+  radius = largest * dice.between(0.3, 1.0)
   turns = dice.between(0.7, 1.0) + radius
   curl = if end.spin is some(spin) {
     Curl { reach: 0.3 * radius, bow: -0.12, radius, turns, spin }

@@ -1,11 +1,13 @@
 // Says how good a draft would look, by its balance and the open space round it. Whether it's
 // allowed at all is for the Signature to say.
+import math { pi }
 import ./curves
 import ./drafts { Draft }
 import ./frame { Frame }
 import ./signature { Signature }
 import ./space { Space }
-import ./vector { Vector }
+import ./sweeps
+import ./vector { Vector, toward }
 
 // Carrying on from a free end is worth this much awkwardness.
 const cost_of_standing_apart = 14.0
@@ -28,12 +30,30 @@ pub fn Judge.note(edit self, line: [Vector]) {
   @moment += moment
 }
 
-// Lower is better. It's none for a draft that's too cramped to be worth having.
-pub fn Judge.cost_of(self, draft: Draft, most_crowding: F64) -> F64? {
+// Lower is better. A spiral is only a grace note, so it's left out unless it has plenty of room.
+pub fn Judge.cost_of(self, draft: Draft) -> F64? {
   crowding = draft.lines.sum(line => @crowding(line, draft.root != :apart))
-  if crowding > most_crowding * F64(draft.lines.size) { return none }
+  if draft.ornament.figure == :spiral and crowding > most_crowding(draft) { return none }
+  walled_in = if draft.ornament.loose == :neither {
+    0.0
+  } else {
+    draft.lines.sum(line => @crowding_ahead(line))
+  }
+
   apart = if draft.root == :apart { cost_of_standing_apart } else { 0.0 }
-  crowding + 3.0 * @lean_with(draft).abs() + draft.strain + apart
+  crowding + 0.5 * walled_in + 3.0 * @lean_with(draft).abs() + draft.strain + apart
+}
+
+// A spiral is held to a higher standard among the letters than out among the flourishes.
+fn most_crowding(spiral: Draft) -> F64 {
+  if spiral.root == :letter { 3.0 } else { 7.0 }
+}
+
+// A loose end needs some open paper ahead of it, for a later signing.
+fn Judge.crowding_ahead(self, line: [Vector]) -> F64 {
+  end = sweeps.pose_at_end(line)
+  middle = end.place + toward(end.heading) * 0.6
+  @space.crowding(List.filled_by(13, i => middle + toward(F64(i) * pi / 6.0) * 0.8))
 }
 
 // A line that's joined to an end can't help starting close to it.

@@ -80,15 +80,14 @@ fn Scribe.best_allowed(
   []
 }
 
-// The best come first. A spiral is only a grace note, so it's left out unless it has plenty of
-// room.
+// The best come first.
 fn Scribe.drafts_of(edit self, ornament: Ornament, signature: Signature) -> List<Draft> {
-  (attempts, most_crowding) = if ornament.figure == :spiral { (120, 3.0) } else { (360, 60.0) }
+  attempts = if ornament.figure == :spiral { 120 } else { 360 }
   free = ends.free_ends(signature).map(end => End { ..end, pose: @frame.pose_of(end.pose) })
   var judged = List<(F64, Draft)>()
   for _ in 0..attempts {
     draft = drafts.attempt(ornament, @frame.span, free, @judge.space, edit @dice) else continue
-    cost = @judge.cost_of(draft, most_crowding) else continue
+    cost = @judge.cost_of(draft) else continue
     judged.push((cost, draft))
   }
 

@@ -24,7 +24,7 @@ pub fn of(ornament: Ornament, span: F64, edit dice: Dice) -> Sketch? {
     :paraph => paraph(span, edit dice)
     :flanks => ribbon(edit dice)
     :skirts => great_loop(toward(dice.between(0.6, 1.0)), edit dice)
-    :crown => crown(edit dice)
+    :crown => crown(span, edit dice)
     :wings => great_loop(toward(dice.between(-0.9, -0.5)), edit dice)
     :brackets => bracket(edit dice)
   }
@@ -78,9 +78,9 @@ fn great_loop(outward: Vector, edit dice: Dice) -> Sketch {
   Sketch { ..sketch(heart, outward, 0.9, edit dice), spins: (-spin, spin) }
 }
 
-fn crown(edit dice: Dice) -> Sketch {
+fn crown(span: F64, edit dice: Dice) -> Sketch {
   pitch = dice.between(1.9, 2.4)
-  row = loops(if dice.chance(0.7) { 5 } else { 3 }, pitch * dice.between(0.9, 1.7), pitch)
+  row = loops(if span > 6.5 { 5 } else { 3 }, pitch * dice.between(0.9, 1.7), pitch)
   sketch(arched(row, dice.between(6.0, 20.0)), up, 0.7, edit dice)
 }
 
