@@ -52,25 +52,22 @@ h1 em { color: var(--gold) }
 }
 
 .pad { grid-area: pad; position: relative; align-self: start; user-select: none }
-.pad svg { display: block; width: 100%; touch-action: none; cursor: crosshair }
-.pad.signed svg { touch-action: auto; cursor: default }
-.guide { stroke: #cdbb92; stroke-width: 1.5; stroke-dasharray: 2 7; transition: opacity 0.4s }
-.signed .guide { opacity: 0 }
+.pad > svg { display: block; width: 100%; touch-action: none; cursor: crosshair }
+.pad.signed > svg { touch-action: auto; cursor: default }
 
 @media (prefers-reduced-motion: no-preference) {
   .signed .camera { transition: translate 0.7s, scale 0.7s }
 }
 
-.invitation {
-  position: absolute;
-  inset: auto 0 43%;
-  margin: 0;
-  color: var(--pencil);
-  font-size: clamp(1.3rem, 3.4vw, 2.4rem);
-  font-style: italic;
-  text-align: center;
-  pointer-events: none;
-}
+.invitation, .watermark { position: absolute; inset: 0; pointer-events: none }
+.invitation p { position: absolute; inset: 43% 0 auto; translate: 0 -50%; margin: 0; text-align: center; color: #4d412b; font-size: clamp(0.95rem, 2.4vw, 1.9rem); font-style: italic }
+
+/* The specimen's flourishes frame the invitation, which stands in for its name. */
+.watermark { --flourishes: #e2cd9d; width: 100%; height: 100% }
+.watermark .flourish { animation: appear 0.8s }
+.watermark .stroke { display: none }
+
+@keyframes appear { from { opacity: 0 } }
 
 .toolbar { grid-area: toolbar; display: flex; flex-wrap: wrap; gap: 0.5rem 1rem; justify-content: space-between }
 .toolbar .row { --gap: 0.35rem }
@@ -85,6 +82,30 @@ h1 em { color: var(--gold) }
 .pips { display: flex; gap: 0.8rem; justify-content: center; margin: 0.5rem 0 0; padding: 0; list-style: none }
 .pips li { width: 0.55rem; height: 0.55rem; margin: 0; border: 1px solid var(--gold); rotate: 45deg }
 .pips .reached { background: var(--gold) }
+
+/* The sheet */
+
+.sheet { margin-top: 2.5rem; padding: clamp(1.25rem, 4vw, 3rem); outline: 3px double #c9ae72; outline-offset: -0.7rem }
+.sheet hgroup { text-align: center }
+.sheet h2 { margin: 0; font-size: clamp(1.4rem, 4vw, 2rem); font-style: italic; font-weight: 400 }
+.sheet p { margin: 0; color: var(--pencil) }
+.sheet ol { display: grid; grid-template-columns: repeat(12, 1fr); gap: 1.5rem; margin: 1.5rem 0 0; padding: 0 }
+
+/* The grander a signature is, the more room it gets. */
+.entry { grid-column: span 3; min-width: 0; margin: 0; list-style: none; text-align: center }
+.entry:nth-child(n + 5) { grid-column: span 4 }
+.entry:nth-child(n + 8) { grid-column: span 6 }
+.entry > svg, .vacancy { width: 100%; aspect-ratio: 3 / 2 }
+.entry > svg { display: block }
+.entry h3 { margin: 0.3rem 0 0; color: var(--pencil); font-size: 1rem; font-variant: small-caps; font-weight: 400; letter-spacing: 0.12em }
+.reached h3 { color: inherit }
+.vacancy { display: grid; place-items: center; border: 1px dashed #d8c79f; font-style: italic }
+
+@media (max-width: 36rem) {
+  .sheet ol { grid-template-columns: 1fr 1fr; gap: 1rem }
+  .entry:nth-child(n) { grid-column: auto }
+  .entry:nth-child(n + 7) { grid-column: 1 / -1 }
+}
 
 @media (max-width: 56rem) {
   .desk { grid-template: "pad" "standing" "toolbar" "tools" / minmax(0, 1fr) }

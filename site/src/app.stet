@@ -1,6 +1,7 @@
 import widgets/toasts
 import ./pad { Pad }
 import ./panel { Standing, Toolbar }
+import ./sheet { Sheet }
 
 view Page() {
   <main class="dark">
@@ -13,6 +14,7 @@ view Page() {
       <Standing/>
       <Toolbar/>
     </div>
+    <Sheet/>
     <toasts.ToastList/>
   </main>
 }

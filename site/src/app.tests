@@ -7,24 +7,24 @@ test "a name can be borrowed, and cleared away" {
   tab = open_desk()
   expect tab.is_visible("Write a name here") and tab.is_disabled("Sign as a Clerk")
   tab.click("Amelia")
-  expect tab.count(css(".pad .stroke")) == 3 and not tab.is_visible("Write a name here")
+  expect tab.count(css(".camera .stroke")) == 3 and not tab.is_visible("Write a name here")
   tab.click("New name")
-  expect tab.count(css(".pad .stroke")) == 0 and tab.is_disabled("New name")
+  expect tab.count(css(".camera .stroke")) == 0 and tab.is_disabled("New name")
 }
 
 test "each signing adds to the picture, and leaves all that was there exactly as it was" {
   set_time_limit(120s)
   tab = open_desk()
   tab.click("Henry")
-  handwriting = shapes(tab, ".pad .stroke")
+  handwriting = shapes(tab, ".camera .stroke")
   for title in ["Clerk", "Notary", "Alderman", "Knight", "Baron", "Duke", "Monarch", "Emperor"] {
-    before = shapes(tab, ".pad .flourish")
+    before = shapes(tab, ".camera .flourish")
     expect tab.has_text(css(".sign"), title)
     sign(tab)
-    after = shapes(tab, ".pad .flourish")
+    after = shapes(tab, ".camera .flourish")
     expect tab.texts(css(".standing h2")) == [title]
     expect after.size > before.size and after[..before.size] == before
-    expect shapes(tab, ".pad .stroke") == handwriting
+    expect shapes(tab, ".camera .stroke") == handwriting
   }
 
   expect tab.is_disabled("There is no one grander")
@@ -36,12 +36,12 @@ test "the pen is seen drawing, and a second press doesn't have to wait for it" {
   tab.click("Sign as a Clerk")
   wait(800ms)
   expect tab.count(css(".pad .quill")) == 1 and tab.is_visible("Added an underline.")
-  half_drawn = shapes(tab, ".pad .flourish")[0]
+  half_drawn = shapes(tab, ".camera .flourish")[0]
   tab.click("Sign as a Notary")
-  whole = shapes(tab, ".pad .flourish")[0]
+  whole = shapes(tab, ".camera .flourish")[0]
   expect whole.size > half_drawn.size
   wait(3s)
-  expect tab.count(css(".pad .quill")) == 0 and shapes(tab, ".pad .flourish")[0] == whole
+  expect tab.count(css(".pad .quill")) == 0 and shapes(tab, ".camera .flourish")[0] == whole
 }
 
 test "a name written by hand can be signed, and then can't be written on" {
@@ -51,7 +51,7 @@ test "a name written by hand can be signed, and then can't be written on" {
   ])
   sign(tab)
   write(tab, [(300.0, 200.0), (300.0, 400.0)])
-  expect tab.count(css(".pad .stroke")) == 1 and tab.count(css(".pad .flourish")) == 1
+  expect tab.count(css(".camera .stroke")) == 1 and tab.count(css(".camera .flourish")) == 1
   expect tab.has_text(css(".toast"), "A name that has been signed can't be written on.")
 }
 
@@ -63,5 +63,5 @@ test "signing in the middle of a stroke doesn't lose the signing when the pen li
   point(tab, 200.0, 120.0)
   tab.press_in(css(".sign"), "enter")
   tab.pointer_up()
-  expect tab.count(css(".pad .stroke")) == 3 and tab.texts(css(".standing h2")) == ["Clerk"]
+  expect tab.count(css(".camera .stroke")) == 3 and tab.texts(css(".standing h2")) == ["Clerk"]
 }

@@ -4,6 +4,7 @@ import ./framing
 import ./ink { Ink }
 import ./outline
 import ./pen { pad_height, pad_width }
+import ./specimen
 import ./vector { Vector, at }
 
 fn place_of(pointer: PointerEvent) -> Vector {
@@ -23,7 +24,6 @@ pub view Pad() {
       on.pointerup={desk.lift_pen(event.id)}
       on.pointercancel={desk.lift_pen(event.id)}
     >
-      <path class="guide" d="M70 360 H930"/>
       <g
         class="camera"
         style.translate="{@camera.shift.x}px {@camera.shift.y}px"
@@ -36,7 +36,12 @@ pub view Pad() {
       }
     </svg>
     if desk.is_blank and desk.trail is none {
-      <p class="invitation">"Write a name here"</p>
+      <div class="invitation">
+        <svg class="watermark" viewBox="-650 -290 2290 1420" aria-hidden="true">
+          <Ink signature={specimen.signed} rank={:emperor}/>
+        </svg>
+        <p>"Write a name here"</p>
+      </div>
     }
   </div>
 }

@@ -23,7 +23,7 @@ test "ink appears under the pointer, as wide as the nib, and stays as it was whe
   point(tab, 300.0, 400.0)
   wet = shape(tab, ".pad .wet")
   tab.pointer_up()
-  expect shape(tab, ".pad .stroke") == wet
+  expect shape(tab, ".camera .stroke") == wet
 
   // The nib is 14 wide at 35°, so each corner is 5.7 across and 4.0 up from its middle.
   expect extent(wet) == [294.0, 196.0, 306.0, 404.0]
@@ -33,7 +33,7 @@ test "a pointer that isn't pressed leaves no mark" {
   tab = open_tab("/")
   write(tab, [(300.0, 200.0), (300.0, 400.0)])
   point(tab, 500.0, 300.0)
-  expect tab.count(css(".pad .stroke, .pad .wet")) == 1
+  expect tab.count(css(".camera .stroke, .pad .wet")) == 1
 }
 
 test "a finger writes too" {
@@ -41,5 +41,5 @@ test "a finger writes too" {
   tab.finger_down(role(:img, "Writing pad"), 100.0, 100.0)
   tab.finger_move(role(:img, "Writing pad"), 150.0, 180.0)
   tab.finger_up()
-  expect tab.count(css(".pad .stroke")) == 1
+  expect tab.count(css(".camera .stroke")) == 1
 }

@@ -1,0 +1,25 @@
+// A sample name that signs itself, to show what the page does before anything has been written.
+import ./baseline
+import ./desk
+import ./pen
+import ./ranks { Rank }
+import ./samples { Sample }
+import ./scribe
+import ./signature { Signature }
+
+pub var signed = unsigned()
+
+fn unsigned() -> Signature {
+  strokes = Sample.amelia.strokes()
+  Signature(pen.cut_nib(14, 35), strokes, baseline.bodies_of(strokes))
+}
+
+// Signing takes a moment, so it stops as soon as someone's own pen touches the paper.
+task rise {
+  run while desk.is_blank and desk.trail is none
+
+  for rank in Rank.all[Int(@signed.rank()) + 1..] {
+    await sleep(350ms)
+    _ = scribe.sign(edit @signed, 500 + Int(rank))
+  }
+}
