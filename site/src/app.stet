@@ -1,10 +1,36 @@
+import widgets/shortcuts { Command }
 import widgets/toasts
+import widgets/tooltips
+import ./desk
 import ./pad { Pad }
 import ./panel { Standing, Toolbar }
 import ./sheet { Sheet }
 
+type Shortcut = sign | try_another | undo | redo
+
+const commands: List<Command<Shortcut>> = [
+  Command { id: :sign, label: "Sign", keys: "s" },
+  Command { id: :try_another, label: "Try other flourishes", keys: "t" },
+  Command { id: :undo, label: "Undo", keys: "mod+z" },
+  Command { id: :redo, label: "Redo", keys: "mod+shift+z" },
+]
+
+fn run(shortcut: Shortcut) {
+  match shortcut {
+    :sign => desk.sign()
+    :try_another => desk.try_another()
+    :undo => desk.undo()
+    :redo => desk.redo()
+  }
+}
+
 view Page() {
-  <main class="dark">
+  var listener = shortcuts.Listener()
+
+  <main
+    class="dark"
+    on.keydown={if @listener.press(event, commands) is some(shortcut) { run(shortcut) }}
+  >
     <header>
       <h1>"An " <em>"Ever Grander"</em> " Signature"</h1>
       <p>"Write a name once. Then sign it again and again, and watch it rise in the world."</p>
@@ -16,5 +42,6 @@ view Page() {
     </div>
     <Sheet/>
     <toasts.ToastList/>
+    <tooltips.Tooltips/>
   </main>
 }

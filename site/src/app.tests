@@ -52,7 +52,7 @@ test "a name written by hand can be signed, and then can't be written on" {
   sign(tab)
   write(tab, [(300.0, 200.0), (300.0, 400.0)])
   expect tab.count(css(".camera .stroke")) == 1 and tab.count(css(".camera .flourish")) == 1
-  expect tab.has_text(css(".toast"), "A name that has been signed can't be written on.")
+  expect tab.has_text(css(".toast"), "To write more, undo the signings or start a new name.")
 }
 
 test "signing in the middle of a stroke doesn't lose the signing when the pen lifts" {
@@ -64,4 +64,57 @@ test "signing in the middle of a stroke doesn't lose the signing when the pen li
   tab.press_in(css(".sign"), "enter")
   tab.pointer_up()
   expect tab.count(css(".camera .stroke")) == 3 and tab.texts(css(".standing h2")) == ["Clerk"]
+}
+
+test "other flourishes replace only the latest signing, and Undo brings the first ones back" {
+  tab = open_desk()
+  tab.click("Amelia")
+  expect tab.is_disabled("Try other flourishes")
+  sign(tab, times: 2)
+  first = shapes(tab, ".camera .flourish")
+  tab.click("Try other flourishes")
+  wait(3s)
+  second = shapes(tab, ".camera .flourish")
+  expect tab.texts(css(".standing h2")) == ["Notary"]
+  expect second[0] == first[0] and second[1] != first[1]
+  tab.click("Undo")
+  expect shapes(tab, ".camera .flourish") == first
+  tab.click("Redo")
+  expect shapes(tab, ".camera .flourish") == second
+}
+
+test "a signature that's cleared or replaced by mistake can be had back" {
+  tab = open_desk()
+  tab.click("Amelia")
+  sign(tab)
+  signed = shapes(tab, ".camera .flourish")
+  tab.click(each("New name", "Henry"))
+  expect tab.count(css(".camera .flourish")) == 0
+  tab.click("Undo")
+  expect shapes(tab, ".camera .flourish") == signed
+}
+
+test "undoing while the pen is still drawing shows the earlier signing whole" {
+  tab = open_desk()
+  tab.click("Amelia")
+  sign(tab)
+  clerk = shapes(tab, ".camera .flourish")
+  tab.click("Sign as a Notary")
+  wait(500ms)
+  tab.click("Undo")
+  expect shapes(tab, ".camera .flourish") == clerk and tab.count(css(".quill")) == 0
+}
+
+test "the keys sign, undo and redo, and do nothing on a blank page" {
+  tab = open_desk()
+  for key in ["s", "t", "ctrl+z"] { tab.press(key) }
+  expect tab.texts(css(".standing h2")) == ["A blank page"] and tab.is_disabled("Undo")
+  tab.click("Henry")
+  for (key, title) in [
+    ("s", "Clerk"), ("t", "Clerk"), ("s", "Notary"), ("ctrl+z", "Clerk"),
+    ("ctrl+shift+z", "Notary"),
+  ] {
+    tab.press(key)
+    expect tab.texts(css(".standing h2")) == [title]
+  }
 }

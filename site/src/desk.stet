@@ -1,4 +1,5 @@
 // What's on the desk, and everything that can be done to it.
+import extra/undo { History }
 import widgets/toasts
 import ./baseline
 import ./pen { Trail }
@@ -8,6 +9,7 @@ import ./signature { Signature, Stroke }
 import ./vector { Vector }
 
 pub var work = Signature(pen.cut_nib(14, 35), [], [])
+pub var history = History<Signature>.new(max_steps: 100)
 pub var trail: Trail? = none
 
 // How much of the latest signing has been drawn, from 0 to 1.
@@ -27,7 +29,7 @@ pub fn put_pen_down(pointer: Int, place: Vector) {
 action remind() {
   skip if running
 
-  toasts.show("A name that has been signed can't be written on.", duration: 4s)
+  toasts.show("To write more, undo the signings or start a new name.", duration: 4s)
   await sleep(4s)
 }
 
@@ -48,21 +50,46 @@ fn write(strokes: [Stroke]) {
 }
 
 pub fn sign() {
-  if not @can_sign { return }
-  var grander = copy @work
-  _ = scribe.sign(edit grander, Random.below(1_000_000_000))
-  if grander.rank() == @rank {
-    toasts.show("No flourish would fit that time. Try signing again.", kind: :warning)
+  if @can_sign { promote(@work) }
+}
+
+// Signs at the same rank again, with other flourishes.
+pub fn try_another() {
+  if not @is_signed { return }
+  var humbler = copy @work
+  humbler.take_back()
+  promote(humbler)
+}
+
+fn promote(take signature: Signature) {
+  before = signature.rank()
+  _ = scribe.sign(edit signature, Random.below(1_000_000_000))
+  if signature.rank() == before {
+    toasts.show("No flourish would fit that time. Please try again.", kind: :warning)
     return
   }
 
-  change_to(grander)
+  change_to(signature)
   draw_slowly()
 }
 
-// A stroke that's half written belongs to what was there before, so it goes too.
+pub fn undo() {
+  put_pen_away()
+  @history.undo(edit @work)
+}
+
+pub fn redo() {
+  put_pen_away()
+  @history.redo(edit @work)
+}
+
 fn change_to(take signature: Signature) {
-  @work = signature
+  put_pen_away()
+  if signature != @work { @history.record(replace(edit @work, signature)) }
+}
+
+// Whatever is half drawn belongs to the signature that's being replaced.
+fn put_pen_away() {
   @trail = none
   draw_slowly.stop()
   @drawn = 1.0

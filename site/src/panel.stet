@@ -29,7 +29,13 @@ pub view Standing() {
         </p>
       }
     </div>
-    <button class="primary sign" disabled={not desk.can_sign} on.click={desk.sign()}>
+    <button
+      class="primary sign"
+      data-tip="Add the next rank's flourishes"
+      data-tip-keys="S"
+      disabled={not desk.can_sign}
+      on.click={desk.sign()}
+    >
       if desk.rank.next() is some(next) {
         <Icon name={icons.pen_tool}/>
         "Sign as {next.style}"
@@ -37,6 +43,15 @@ pub view Standing() {
         <Icon name={icons.crown}/>
         "There is no one grander"
       }
+    </button>
+    <button
+      disabled={not desk.is_signed}
+      data-tip="Redraw the latest signing"
+      data-tip-keys="T"
+      on.click={desk.try_another()}
+    >
+      <Icon name={icons.dices}/>
+      "Try other flourishes"
     </button>
   </section>
 }
@@ -50,6 +65,14 @@ pub view Toolbar() {
       }
     </div>
     <div class="row">
+      <button class="ghost small" disabled={not desk.history.can_undo()} on.click={desk.undo()}>
+        <Icon name={icons.undo_2}/>
+        "Undo"
+      </button>
+      <button class="ghost small" disabled={not desk.history.can_redo()} on.click={desk.redo()}>
+        <Icon name={icons.redo_2}/>
+        "Redo"
+      </button>
       <button class="ghost small" disabled={desk.is_blank} on.click={desk.start_over()}>
         <Icon name={icons.file}/>
         "New name"

@@ -1,5 +1,5 @@
 // The brief's rules. Other files can't write a Signature's fields, and `add` is the only way to
-// change one, so whatever proposes flourishes needs no trust.
+// give it a flourish, so whatever proposes them needs no trust.
 import ./body { Body }
 import ./dots { Dot, move_to }
 import ./nib { Nib }
@@ -101,6 +101,23 @@ pub fn Signature.add(edit self, flourish: Flourish) -> Objection? {
   objection = @objection_to(flourish.dots)
   if objection is none { @flourishes.push(flourish) }
   objection
+}
+
+// Takes off the flourishes of the latest signing, so that it can be done again.
+pub fn Signature.take_back(edit self) {
+  claim @strokes == old @strokes and @nib == old @nib and @bodies == old @bodies
+  claim @flourishes.size <= old @flourishes.size
+  claim every i, flourish in old @flourishes {
+    if i < @flourishes.size {
+      @flourishes[i] == flourish
+    } else {
+      flourish.rank == (old self).rank()
+    }
+  }
+
+  latest = @rank()
+  last_kept = @flourishes.find_last_where(flourish => flourish.rank != latest) else -1
+  @flourishes.truncate(last_kept + 1)
 }
 
 pub fn Signature.objection_to(self, dots: [Dot]) -> Objection? {

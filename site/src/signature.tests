@@ -45,7 +45,7 @@ test "not even a hairline may enter the letters" {
   expect descender().objection_to(line([(2000, 900), (2400, 500)])) == :enters_the_letters
 }
 
-test "an earlier signing shows only what it had at the time" {
+test "an earlier signing shows only what it had at the time, and the latest can be taken back" {
   var signature = descender()
   first = flourish_through([(0, 3000), (3000, 3000)], rank: :clerk)
   second = flourish_through([(0, 3500), (3000, 3500)], rank: :notary)
@@ -55,4 +55,6 @@ test "an earlier signing shows only what it had at the time" {
   expect signature.flourishes_at(:plain).is_empty()
   expect signature.flourishes_at(:clerk) == [first]
   expect signature.flourishes_at(:emperor) == [first, second]
+  signature.take_back()
+  expect signature.flourishes == [first]
 }
