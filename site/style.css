@@ -12,12 +12,17 @@
   --pencil: #7b6b4c;
 }
 
+.dark {
+  --muted: #ffffff14;
+  --muted-foreground: #b4c0b6;
+  --secondary: #ffffff17;
+  --accent: #ffffff1f;
+}
+
 html { background: radial-gradient(120rem 60rem at 40% 10rem, #24403a, #101d1b) #101d1b }
 body { background: none }
 
 main {
-  --letters: #1c1d2b;
-  --flourishes: #8f2320;
   max-width: 78rem;
   margin-inline: auto;
   padding: 1.25rem clamp(0.75rem, 3vw, 2rem) 4rem;
@@ -82,6 +87,20 @@ h1 em { color: var(--gold) }
 .pips { display: flex; gap: 0.8rem; justify-content: center; margin: 0.5rem 0 0; padding: 0; list-style: none }
 .pips li { width: 0.55rem; height: 0.55rem; margin: 0; border: 1px solid var(--gold); rotate: 45deg }
 .pips .reached { background: var(--gold) }
+
+.tools { grid-area: tools; display: grid; gap: 0.5rem; align-content: start; padding-top: 0.9rem; border-top: 1px solid #ffffff24 }
+.tools small { color: var(--muted-foreground); text-align: center }
+.setting { display: grid; grid-template-columns: 3rem 1fr; align-items: center }
+.setting fieldset { display: flex; width: 100%; margin: 0 }
+.setting button { flex: 1 }
+
+.swatch {
+  width: 1.25rem;
+  height: 1.25rem;
+  border: 2px solid var(--paper);
+  border-radius: 50%;
+  background: linear-gradient(145deg, var(--letters) 50%, var(--flourishes) 50%);
+}
 
 /* The sheet */
 

@@ -5,6 +5,7 @@ import ./desk
 import ./pad { Pad }
 import ./panel { Standing, Toolbar }
 import ./sheet { Sheet }
+import ./tools { Tools }
 
 type Shortcut = sign | try_another | undo | redo
 
@@ -29,6 +30,8 @@ view Page() {
 
   <main
     class="dark"
+    style.--letters={desk.inkwell.letters}
+    style.--flourishes={desk.inkwell.flourishes}
     on.keydown={if @listener.press(event, commands) is some(shortcut) { run(shortcut) }}
   >
     <header>
@@ -39,6 +42,7 @@ view Page() {
       <Pad/>
       <Standing/>
       <Toolbar/>
+      <Tools/>
     </div>
     <Sheet/>
     <toasts.ToastList/>

@@ -6,10 +6,12 @@ import ./pen { Trail }
 import ./samples { Sample }
 import ./scribe
 import ./signature { Signature, Stroke }
+import ./stationery { Cut, Inkwell }
 import ./vector { Vector }
 
-pub var work = Signature(pen.cut_nib(14, 35), [], [])
+pub var work = Signature(Cut {}.nib(), [], [])
 pub var history = History<Signature>.new(max_steps: 100)
+pub var inkwell = Inkwell.crimson
 pub var trail: Trail? = none
 
 // How much of the latest signing has been drawn, from 0 to 1.
@@ -48,6 +50,13 @@ pub fn start_over() { write([]) }
 fn write(strokes: [Stroke]) {
   change_to(Signature(@work.nib, strokes, baseline.bodies_of(strokes)))
 }
+
+// Another nib would alter the handwriting, and change which of the flourishes' lines are thick.
+pub fn change_nib(cut: Cut) {
+  if not @is_signed { change_to(Signature(cut.nib(), @work.strokes, @work.bodies)) }
+}
+
+pub fn dip_into(chosen: Inkwell) { @inkwell = chosen }
 
 pub fn sign() {
   if @can_sign { promote(@work) }

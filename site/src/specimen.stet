@@ -1,17 +1,17 @@
 // A sample name that signs itself, to show what the page does before anything has been written.
 import ./baseline
 import ./desk
-import ./pen
 import ./ranks { Rank }
 import ./samples { Sample }
 import ./scribe
 import ./signature { Signature }
+import ./stationery { Cut }
 
 pub var signed = unsigned()
 
 fn unsigned() -> Signature {
   strokes = Sample.amelia.strokes()
-  Signature(pen.cut_nib(14, 35), strokes, baseline.bodies_of(strokes))
+  Signature(Cut {}.nib(), strokes, baseline.bodies_of(strokes))
 }
 
 // Signing takes a moment, so it stops as soon as someone's own pen touches the paper.

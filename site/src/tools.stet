@@ -1,0 +1,54 @@
+// The choice of nib and ink.
+import ./desk
+import ./stationery { Breadth, Cut, Inkwell, Slant }
+
+pub view Tools() {
+  live cut = stationery.cut_of(desk.work.nib)
+
+  <section class="tools" aria-label="Pen and ink">
+    <Setting name="Nib" is_fixed={desk.is_signed}>
+      for breadth in Breadth.all {
+        <button
+          aria-pressed={breadth == @cut.breadth}
+          on.click={desk.change_nib(Cut { ..@cut, breadth })}
+        >
+          {breadth.title}
+        </button>
+      }
+    </Setting>
+    <Setting name="Slant" is_fixed={desk.is_signed}>
+      for slant in Slant.all {
+        <button
+          aria-pressed={slant == @cut.slant}
+          on.click={desk.change_nib(Cut { ..@cut, slant })}
+        >
+          "{slant.degrees}°"
+        </button>
+      }
+    </Setting>
+    <Setting name="Ink">
+      for inkwell in Inkwell.all {
+        <button
+          aria-label={inkwell.title}
+          data-tip={inkwell.title}
+          aria-pressed={inkwell == desk.inkwell}
+          on.click={desk.dip_into(inkwell)}
+        >
+          <span
+            class="swatch"
+            style.--letters={inkwell.letters}
+            style.--flourishes={inkwell.flourishes}
+          ></span>
+        </button>
+      }
+    </Setting>
+    if desk.is_signed { <small>"The nib is fixed once a name is signed."</small> }
+  </section>
+}
+
+view Setting(name: Str, is_fixed: Bool = false, children: view()) {
+  <div class="setting">
+    <span aria-hidden="true">{name}</span>
+    <fieldset class="segmented" aria-label={name} disabled={is_fixed}>children()</fieldset>
+  </div>
+}

@@ -1,0 +1,31 @@
+import test_tabs { css }
+import ./helpers { open_desk, shapes, sign }
+
+with test_tabs
+
+const chosen = ".setting [aria-pressed=true]"
+
+test "another nib redraws an unsigned name, and Undo puts back both the ink and the buttons" {
+  tab = open_desk()
+  tab.click("Amelia")
+  broad = shapes(tab, ".camera .stroke")
+  tab.click("Poster")
+  tab.click("25°")
+  expect tab.texts(css(chosen))[..2] == ["Poster", "25°"]
+  expect shapes(tab, ".camera .stroke") != broad
+  for _ in 0..2 { tab.click("Undo") }
+  expect tab.texts(css(chosen))[..2] == ["Broad", "35°"]
+  expect shapes(tab, ".camera .stroke") == broad
+}
+
+test "signing fixes the nib but not the ink, and a new name keeps the same nib" {
+  tab = open_desk()
+  tab.click("Fine")
+  tab.click("Amelia")
+  sign(tab)
+  expect tab.is_disabled("Poster") and tab.is_disabled("45°")
+  tab.click("Blue and gold")
+  expect (tab.attribute(css("main"), "style") else "").contains("--flourishes: #a87b1c")
+  tab.click("New name")
+  expect not tab.is_disabled("Poster") and tab.texts(css(chosen))[0] == "Fine"
+}
