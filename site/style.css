@@ -89,7 +89,7 @@ h1 em { color: var(--gold) }
 .pips .reached { background: var(--gold) }
 
 .tools { grid-area: tools; display: grid; gap: 0.5rem; align-content: start; padding-top: 0.9rem; border-top: 1px solid #ffffff24 }
-.tools small { color: var(--muted-foreground); text-align: center }
+.tools label { margin-block: 0.4rem }
 .setting { display: grid; grid-template-columns: 3rem 1fr; align-items: center }
 .setting fieldset { display: flex; width: 100%; margin: 0 }
 .setting button { flex: 1 }
@@ -101,6 +101,24 @@ h1 em { color: var(--gold) }
   border-radius: 50%;
   background: linear-gradient(145deg, var(--letters) 50%, var(--flourishes) 50%);
 }
+
+/* The scribe's working */
+
+.body { --mark: #2f7fc133 }
+.baseline { --mark: #1f66a3 }
+.free-end { --mark: #12855a }
+.rejected { --mark: #d9730d }
+
+.markings > * { fill: none; stroke: var(--mark); stroke-width: 2; vector-effect: non-scaling-stroke }
+.markings .body { fill: var(--mark); stroke: none }
+.markings .rejected { stroke-width: 1.2; stroke-dasharray: 4 3 }
+
+.legend { position: absolute; inset: auto 0.8rem 0.5rem; display: flex; flex-wrap: wrap; gap: 0 1.1rem; margin: 0; padding: 0; color: #4d412b; font-size: 0.85rem; pointer-events: none }
+.legend li { display: flex; gap: 0.35rem; align-items: center; margin: 0 }
+.legend li::before { content: ""; width: 1rem; border-top: 2px solid var(--mark) }
+.legend .body::before { border-top-width: 0.7rem }
+.legend .rejected::before { border-top-style: dashed }
+.legend .free-end::before { width: 0.75rem; height: 0.75rem; border: 2px solid var(--mark); border-radius: 50% }
 
 /* The sheet */
 
@@ -128,6 +146,7 @@ h1 em { color: var(--gold) }
 
 @media (max-width: 56rem) {
   .desk { grid-template: "pad" "standing" "toolbar" "tools" / minmax(0, 1fr) }
+  .legend { position: static; padding: 0 0.8rem 0.5rem }
   .sign { order: -1 }
   .standing [role="status"] { min-height: 6rem }
   .toolbar { justify-content: center }

@@ -4,7 +4,7 @@ import widgets/toasts
 import ./baseline
 import ./pen { Trail }
 import ./samples { Sample }
-import ./scribe
+import ./scribe { Rejection }
 import ./signature { Signature, Stroke }
 import ./stationery { Cut, Inkwell }
 import ./vector { Vector }
@@ -13,6 +13,10 @@ pub var work = Signature(Cut {}.nib(), [], [])
 pub var history = History<Signature>.new(max_steps: 100)
 pub var inkwell = Inkwell.crimson
 pub var trail: Trail? = none
+
+// The drafts that were thrown away in the signing that was just made.
+pub var rejections: List<Rejection> = []
+pub var shows_working = false
 
 // How much of the latest signing has been drawn, from 0 to 1.
 pub var drawn = 1.0
@@ -58,6 +62,8 @@ pub fn change_nib(cut: Cut) {
 
 pub fn dip_into(chosen: Inkwell) { @inkwell = chosen }
 
+pub fn show_working(is_shown: Bool) { @shows_working = is_shown }
+
 pub fn sign() {
   if @can_sign { promote(@work) }
 }
@@ -72,13 +78,14 @@ pub fn try_another() {
 
 fn promote(take signature: Signature) {
   before = signature.rank()
-  _ = scribe.sign(edit signature, Random.below(1_000_000_000))
+  rejected = scribe.sign(edit signature, Random.below(1_000_000_000))
   if signature.rank() == before {
     toasts.show("No flourish would fit that time. Please try again.", kind: :warning)
     return
   }
 
   change_to(signature)
+  @rejections = rejected
   draw_slowly()
 }
 
@@ -100,6 +107,7 @@ fn change_to(take signature: Signature) {
 // Whatever is half drawn belongs to the signature that's being replaced.
 fn put_pen_away() {
   @trail = none
+  @rejections = []
   draw_slowly.stop()
   @drawn = 1.0
 }

@@ -6,6 +6,7 @@ import ./outline
 import ./pen { pad_height, pad_width }
 import ./specimen
 import ./vector { Vector, at }
+import ./working { Legend, Markings }
 
 fn place_of(pointer: PointerEvent) -> Vector {
   at(pointer.x, pointer.y) * (pad_width / max(pointer.width, 1.0))
@@ -30,11 +31,13 @@ pub view Pad() {
         style.scale={@camera.scale}
       >
         <Ink signature={desk.work} rank={desk.rank} drawn={desk.drawn}/>
+        if desk.shows_working { <Markings/> }
       </g>
       if desk.trail is some(trail) {
         <path class="ink wet" d={outline.of_stroke(trail.stroke().dots, desk.work.nib)}/>
       }
     </svg>
+    if desk.shows_working and not desk.is_blank { <Legend/> }
     if desk.is_blank and desk.trail is none {
       <div class="invitation">
         <svg class="watermark" viewBox="-650 -290 2290 1420" aria-hidden="true">

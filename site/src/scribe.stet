@@ -73,8 +73,8 @@ fn Scribe.best_allowed(
     lines = draft.lines.map(line => @frame.dots_of(line))
     rejected =
       lines.filter_map(dots => Rejection { dots, objection: try signature.objection_to(dots) })
-    if rejected.is_empty() { return lines.map(dots => (draft.root, dots)) }
-    @rejections.extend(rejected)
+    rejection = rejected.first() else return lines.map(dots => (draft.root, dots))
+    @rejections.push(rejection)
   }
 
   []

@@ -42,13 +42,28 @@ pub view Tools() {
         </button>
       }
     </Setting>
-    if desk.is_signed { <small>"The nib is fixed once a name is signed."</small> }
+    <label>
+      <input
+        type="checkbox"
+        role="switch"
+        checked={desk.shows_working}
+        on.change={desk.show_working(checked)}
+      />
+      "Show the scribe's working"
+    </label>
   </section>
 }
 
 view Setting(name: Str, is_fixed: Bool = false, children: view()) {
   <div class="setting">
     <span aria-hidden="true">{name}</span>
-    <fieldset class="segmented" aria-label={name} disabled={is_fixed}>children()</fieldset>
+    <fieldset
+      class="segmented"
+      data-tip={if is_fixed { "This is fixed once a name is signed" } else { none }}
+      aria-label={name}
+      disabled={is_fixed}
+    >
+      children()
+    </fieldset>
   </div>
 }

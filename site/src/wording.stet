@@ -1,5 +1,5 @@
 // What the page says about a signature.
-import ./signature { Figure, Signature }
+import ./signature { Figure, Objection, Signature }
 
 // Lists what the latest signing added, as in "a swash and two spirals".
 pub fn latest_additions(signature: Signature) -> Text {
@@ -29,3 +29,23 @@ expect listed([counted(:underline, 1)]) == "an underline"
 
 expect listed([counted(:loop, 2), counted(:crown, 1), counted(:spiral, 3)])
   == "two loops, a crown and three spirals"
+
+table reason(objection: Objection) -> Str {
+  :enters_the_letters  => "entering the letters"
+  :thick_crosses_thick => "crossing thick with thick"
+}
+
+// There's a line for each rule that was broken.
+pub fn rejections(objections: [Objection]) -> List<Text> {
+  Objection.all.filter(rule => objections.has(rule)).map(rule => {
+    count = objections.count(objection => objection == rule)
+    "{count.with_noun("draft", "drafts")} rejected for {reason(rule)}"
+  })
+}
+
+expect rejections([]).is_empty()
+
+expect rejections([:thick_crosses_thick, :enters_the_letters, :thick_crosses_thick]) == [
+  "1 draft rejected for entering the letters",
+  "2 drafts rejected for crossing thick with thick",
+]
