@@ -94,6 +94,9 @@ h1 em { color: var(--gold) }
 .setting fieldset { display: flex; width: 100%; margin: 0 }
 .setting button { flex: 1 }
 
+.takeaways { display: flex; gap: 0.5rem }
+.takeaways button { flex: auto }
+
 .swatch {
   width: 1.25rem;
   height: 1.25rem;
@@ -134,7 +137,10 @@ h1 em { color: var(--gold) }
 .entry:nth-child(n + 8) { grid-column: span 6 }
 .entry > svg, .vacancy { width: 100%; aspect-ratio: 3 / 2 }
 .entry > svg { display: block }
-.entry h3 { margin: 0.3rem 0 0; color: var(--pencil); font-size: 1rem; font-variant: small-caps; font-weight: 400; letter-spacing: 0.12em }
+.caption { display: flex; gap: 0.2rem; align-items: center; justify-content: center; min-height: 2.2rem }
+.caption button { color: var(--pencil) }
+.caption button:hover { background: #0000000f }
+.entry h3 { margin: 0; color: var(--pencil); font-size: 1rem; font-variant: small-caps; font-weight: 400; letter-spacing: 0.12em }
 .reached h3 { color: inherit }
 .vacancy { display: grid; place-items: center; border: 1px dashed #d8c79f; font-style: italic }
 
@@ -150,4 +156,12 @@ h1 em { color: var(--gold) }
   .sign { order: -1 }
   .standing [role="status"] { min-height: 6rem }
   .toolbar { justify-content: center }
+}
+
+@media print {
+  html, .paper { background: none; box-shadow: none }
+  main { padding: 0 }
+  main > header, .desk, .caption button, .entry:not(.reached), .sheet hgroup p { display: none }
+  .sheet { margin: 0 }
+  .entry { break-inside: avoid }
 }

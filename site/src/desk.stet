@@ -3,6 +3,8 @@ import extra/undo { History }
 import widgets/toasts
 import ./baseline
 import ./pen { Trail }
+import ./picture
+import ./ranks { Rank }
 import ./samples { Sample }
 import ./scribe { Rejection }
 import ./signature { Signature, Stroke }
@@ -87,6 +89,11 @@ fn promote(take signature: Signature) {
   change_to(signature)
   @rejections = rejected
   draw_slowly()
+}
+
+pub fn download(shown: Rank) {
+  svg = picture.svg(@work, shown, @inkwell)
+  Files.download(Files.from_bytes(picture.file_name(shown), "image/svg+xml", svg))
 }
 
 pub fn undo() {

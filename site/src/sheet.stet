@@ -1,4 +1,5 @@
 // The whole progression, from the plain name to the emperor's.
+import icons { Icon }
 import ./desk
 import ./framing
 import ./ink { Ink }
@@ -37,7 +38,18 @@ view Entry(signature: Signature, rank: Rank) {
     } else {
       <p class="vacancy">"Not yet signed"</p>
     }
-    <h3>{rank.title}</h3>
+    <div class="caption">
+      <h3>{rank.title}</h3>
+      if @is_reached and not desk.is_blank {
+        <button
+          class="ghost icon small"
+          aria-label="Download {rank.title}"
+          on.click={desk.download(rank)}
+        >
+          <Icon name={icons.download}/>
+        </button>
+      }
+    </div>
   </li>
 }
 

@@ -1,4 +1,5 @@
-// The choice of nib and ink.
+// The choice of nib and ink, and the ways to take a signature away.
+import icons { Icon }
 import ./desk
 import ./stationery { Breadth, Cut, Inkwell, Slant }
 
@@ -51,6 +52,16 @@ pub view Tools() {
       />
       "Show the scribe's working"
     </label>
+    <div class="takeaways">
+      <button disabled={desk.is_blank} on.click={desk.download(desk.rank)}>
+        <Icon name={icons.download}/>
+        "Download"
+      </button>
+      <button disabled={desk.is_blank} on.click={Window.print()}>
+        <Icon name={icons.printer}/>
+        "Print the sheet"
+      </button>
+    </div>
   </section>
 }
 

@@ -29,3 +29,22 @@ test "signing fixes the nib but not the ink, and a new name keeps the same nib" 
   tab.click("New name")
   expect not tab.is_disabled("Poster") and tab.texts(css(chosen))[0] == "Fine"
 }
+
+test "a download has the ink that the sheet shows at that rank, in the chosen colors" {
+  tab = open_desk()
+  expect tab.is_disabled("Download") and tab.is_disabled("Print the sheet")
+  tab.click("Amelia")
+  tab.click("Blue and gold")
+  sign(tab, times: 2)
+  (button, rank) = each(("Download", "notary"), ("Download Clerk", "clerk"))
+  tab.click(button)
+  [file] = tab.downloads() else panic("one file was downloaded")
+  expect file.name == "signature-{rank}.svg"
+
+  svg = file.text().replace("'", "\"")
+  paths = svg.split_text(" d=\"").list()[1..].map(rest => copy rest.cut('"').0)
+  expect paths == shapes(tab, ".as-{rank} .flourish") + shapes(tab, ".as-{rank} .stroke")
+  expect svg.starts_with("<svg xmlns=\"http://www.w3.org/2000/svg\"")
+  expect svg.split_text(" fill=\"").list()[1..].map(rest => copy rest.cut('"').0)
+    == ["#a87b1c", "#1b2f6b"]
+}

@@ -1,0 +1,32 @@
+// A signature as an SVG file of its own, with no paper behind it, so it can go on an invitation.
+import markup
+import ./framing
+import ./outline
+import ./ranks { Rank }
+import ./signature { Signature }
+import ./stationery { Inkwell }
+
+pub fn file_name(rank: Rank) -> Text { "signature-{rank.name}.svg" }
+
+pub fn svg(signature: Signature, rank: Rank, inkwell: Inkwell) -> Text {
+  bounds = framing.bounds_at(signature, rank)
+  view_box = [bounds.low.x, bounds.low.y, bounds.width(), bounds.height()]
+    .map(it => it.to_fixed(1))
+    .join(" ")
+  flourishes =
+    signature.flourishes_at(rank).map(it => outline.of_flourish(it, signature.nib, it.dots.size))
+  strokes = signature.strokes.map(it => outline.of_stroke(it.dots, signature.nib))
+  picture: Html = """
+    <svg xmlns="http://www.w3.org/2000/svg" viewBox="{view_box}" stroke-width="1.3" stroke-linejoin="round">
+    {layer(flourishes, inkwell.flourishes)}
+    {layer(strokes, inkwell.letters)}
+    </svg>
+    """
+  picture.xml()
+}
+
+fn layer(shapes: [Text], color: Literal) -> Html {
+  var paths = List<Html>()
+  for shape in shapes { paths.push("<path d='{shape}'/>") }
+  "<g fill='{color}' stroke='{color}'>{paths}</g>"
+}
