@@ -118,3 +118,44 @@ test "the keys sign, undo and redo, and do nothing on a blank page" {
     expect tab.texts(css(".standing h2")) == [title]
   }
 }
+
+test "a reload keeps the signature, the nib and the ink, and the signings can still be undone" {
+  tab = open_desk()
+  for control in ["Poster", "Henry", "All black"] { tab.click(control) }
+  sign(tab, times: 3)
+  tab.click("Undo")
+  drawn = shapes(tab, ".camera .flourish") + shapes(tab, ".camera .stroke")
+  tab.reload()
+  expect shapes(tab, ".camera .flourish") + shapes(tab, ".camera .stroke") == drawn
+  expect tab.attribute("All black", "aria-pressed") == "true"
+  for title in ["Clerk", "As written"] {
+    tab.click("Undo")
+    expect tab.texts(css(".standing h2")) == [title]
+  }
+
+  expect tab.is_disabled("Undo")
+}
+
+test "saved text that can't be read leaves a blank page that still works" {
+  tab = open_desk()
+  tab.store(:local, "signature", `{"strokes": [{"dots": [{"x": 1e30}]}]}`)
+  tab.reload()
+  expect tab.texts(css(".standing h2")) == ["A blank page"]
+  tab.click("Amelia")
+  sign(tab)
+  expect tab.texts(css(".standing h2")) == ["Clerk"]
+}
+
+test "the page fits a phone" {
+  tab = open_desk()
+  tab.resize(360, 740)
+  tab.click("Lady Jane")
+  sign(tab)
+  expect not tab.overflows_horizontally(css("html"))
+}
+
+test "nothing that's pressed at random breaks the page" {
+  set_time_limit(120s)
+  tab = open_desk()
+  tab.run_random_steps(40)
+}

@@ -1,7 +1,9 @@
 // What's on the desk, and everything that can be done to it.
+import storage
 import extra/undo { History }
 import widgets/toasts
 import ./baseline
+import ./keepsake { Keepsake }
 import ./pen { Trail }
 import ./picture
 import ./ranks { Rank }
@@ -11,9 +13,12 @@ import ./signature { Signature, Stroke }
 import ./stationery { Cut, Inkwell }
 import ./vector { Vector }
 
-pub var work = Signature(Cut {}.nib(), [], [])
-pub var history = History<Signature>.new(max_steps: 100)
-pub var inkwell = Inkwell.crimson
+// Each tab has a desk of its own, and the one that was changed last is kept.
+live kept = storage.slot("signature", Keepsake {})
+
+pub var work = @kept.value.signature()
+pub var history = history_of(@work)
+pub var inkwell = @kept.value.inkwell
 pub var trail: Trail? = none
 
 // The drafts that were thrown away in the signing that was just made.
@@ -27,6 +32,21 @@ pub live rank = @work.rank()
 pub live is_blank = @work.strokes.is_empty()
 pub live is_signed = @rank != :plain
 pub live can_sign = not @is_blank and @rank != :emperor
+
+// After a reload, the signings can still be undone one by one.
+fn history_of(signature: Signature) -> History<Signature> {
+  var earlier = copy signature, steps = List<Signature>()
+  while not earlier.flourishes.is_empty() {
+    earlier.take_back()
+    steps.push(earlier)
+  }
+
+  var restored = History<Signature>.new(max_steps: 100)
+  for step in steps.reversed() { restored.record(step) }
+  restored
+}
+
+fn keep() { @kept.set(keepsake.of(@work, @inkwell)) }
 
 // Only one pointer writes at a time, so a second finger leaves no mark.
 pub fn put_pen_down(pointer: Int, place: Vector) {
@@ -62,7 +82,10 @@ pub fn change_nib(cut: Cut) {
   if not @is_signed { change_to(Signature(cut.nib(), @work.strokes, @work.bodies)) }
 }
 
-pub fn dip_into(chosen: Inkwell) { @inkwell = chosen }
+pub fn dip_into(chosen: Inkwell) {
+  @inkwell = chosen
+  keep()
+}
 
 pub fn show_working(is_shown: Bool) { @shows_working = is_shown }
 
@@ -98,17 +121,19 @@ pub fn download(shown: Rank) {
 
 pub fn undo() {
   put_pen_away()
-  @history.undo(edit @work)
+  if @history.undo(edit @work) { keep() }
 }
 
 pub fn redo() {
   put_pen_away()
-  @history.redo(edit @work)
+  if @history.redo(edit @work) { keep() }
 }
 
 fn change_to(take signature: Signature) {
   put_pen_away()
-  if signature != @work { @history.record(replace(edit @work, signature)) }
+  if signature == @work { return }
+  @history.record(replace(edit @work, signature))
+  keep()
 }
 
 // Whatever is half drawn belongs to the signature that's being replaced.
