@@ -156,13 +156,14 @@ fn straying(shift: Vector, outward: Vector) -> F64 {
 
 // A curve is awkward if it's long, if it bends sharply, and above all if it wavers.
 fn awkwardness(curve: [Vector]) -> F64 {
-  var total = 0.0, last_bend = bend_at(curve, 1)
+  var total = 0.0, length = 0.0, last_bend = bend_at(curve, 1)
   for i in 2..curve.size - 1 {
-    bend = bend_at(curve, i)
-    total += (0.15 + 0.5 * bend * bend) * curve[i].distance_to(curve[i - 1])
+    (bend, step) = (bend_at(curve, i), curve[i].distance_to(curve[i - 1]))
+    total += 0.5 * bend * bend * step
     total += 1.5 * (bend - last_bend).abs() + if bend * last_bend < 0.0 { 1.5 } else { 0.0 }
+    length += step
     last_bend = bend
   }
 
-  total
+  total + 0.03 * length * length
 }

@@ -72,9 +72,9 @@ fn ribbon(edit dice: Dice) -> Sketch {
 fn great_loop(outward: Vector, edit dice: Dice) -> Sketch {
   spin = dice.sign()
   sweep = arc(dice.between(0.5, 2.0), -spin * 8.0)
-  (length, swerve) = (dice.between(8.0, 11.0), dice.between(0.55, 0.8))
+  (length, swerve) = (dice.between(8.0, 11.0), dice.between(0.48, 0.66))
   turn = sweeps.turnabout(sweeps.pose_at_end(sweep), length, swerve, spin)
-  heart = turned(sweep + turn, spin * 0.1 + dice.between(-0.35, 0.35))
+  heart = turned(sweep + turn, spin * 0.1 + dice.between(-0.28, 0.28))
   Sketch { ..sketch(heart, outward, 0.9, edit dice), spins: (-spin, spin) }
 }
 
