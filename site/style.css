@@ -77,7 +77,7 @@ h1 em { color: var(--gold) }
 .toolbar { grid-area: toolbar; display: flex; flex-wrap: wrap; gap: 0.5rem 1rem; justify-content: space-between }
 .toolbar .row { --gap: 0.35rem }
 
-.standing { grid-area: standing; display: grid; gap: 0.6rem; text-align: center }
+.standing { grid-area: standing; position: relative; display: grid; gap: 0.6rem; text-align: center }
 .standing h2 { margin: 0; color: var(--gold); font-size: 2.1rem; font-style: italic; font-weight: 400 }
 .standing p { margin: 0.15rem 0 0 }
 .standing [role="status"] { min-height: 7.4rem }
@@ -148,10 +148,13 @@ h1 em { color: var(--gold) }
   .sheet ol { grid-template-columns: 1fr 1fr; gap: 1rem }
   .entry:nth-child(n) { grid-column: auto }
   .entry:nth-child(n + 7) { grid-column: 1 / -1 }
+  .entry:nth-child(n + 7) .vacancy { aspect-ratio: 4 }
 }
 
 @media (max-width: 56rem) {
   .desk { grid-template: "pad" "standing" "toolbar" "tools" / minmax(0, 1fr) }
+  /* A phone that's held sideways should show the whole pad, with an edge left to scroll by. */
+  .pad { justify-self: center; width: min(100%, 140svh) }
   .legend { position: static; padding: 0 0.8rem 0.5rem }
   .sign { order: -1 }
   .standing [role="status"] { min-height: 6rem }
@@ -159,6 +162,7 @@ h1 em { color: var(--gold) }
 }
 
 @media print {
+  :root, .dark { color-scheme: light }
   html, .paper { background: none; box-shadow: none }
   main { padding: 0 }
   main > header, .desk, .caption button, .entry:not(.reached), .sheet hgroup p { display: none }

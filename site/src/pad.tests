@@ -43,3 +43,27 @@ test "a finger writes too" {
   tab.finger_up()
   expect tab.count(css(".camera .stroke")) == 1
 }
+
+test "a second finger leaves no mark, and doesn't end the first one's stroke" {
+  tab = open_tab("/")
+  pad = role(:img, "Writing pad")
+  tab.finger_down(pad, 300.0, 200.0)
+  tab.finger_down(pad, 700.0, 500.0, finger: 2)
+  tab.finger_move(pad, 800.0, 550.0, finger: 2)
+  tab.finger_up(finger: 2)
+  tab.finger_move(pad, 300.0, 400.0)
+  tab.finger_up()
+  expect extent(shape(tab, ".camera .stroke")) == [294.0, 196.0, 306.0, 404.0]
+}
+
+test "an emperor's flourishes all stay on the pad" {
+  set_time_limit(120s)
+  tab = open_tab("/")
+  tab.click("Lady Jane")
+  for _ in 0..8 { tab.click(css(".sign")) }
+  tab.reload()
+  (pad, ink) = (tab.bounding_box(css(".pad")), tab.bounding_box(css(".camera")))
+  expect pad.x < ink.x and ink.x + ink.width < pad.x + pad.width
+  expect pad.y < ink.y and ink.y + ink.height < pad.y + pad.height
+  expect ink.width > 0.85 * pad.width or ink.height > 0.8 * pad.height
+}

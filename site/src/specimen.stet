@@ -7,6 +7,9 @@ import ./scribe
 import ./signature { Signature }
 import ./stationery { Cut }
 
+// Of a dozen that were tried, this made the handsomest.
+const seed = 700
+
 pub var signed = unsigned()
 
 fn unsigned() -> Signature {
@@ -20,6 +23,6 @@ task rise {
 
   for rank in Rank.all[Int(@signed.rank()) + 1..] {
     await sleep(350ms)
-    _ = scribe.sign(edit @signed, 500 + Int(rank))
+    _ = scribe.sign(edit @signed, seed + Int(rank))
   }
 }
