@@ -17,12 +17,15 @@ pub data Body {
 // How far down a dot is once the slope has been taken out, in thousandths.
 fn Body.depth(self, dot: Dot) -> Int { 1000 * dot.y - @slope * dot.x }
 
+// Ink is drawn with a fine outline, which spreads it by a little less than this.
+const spread = 8
+
 // Whether all the ink of a move stays to one side of the body, out to the nib's two corners.
 pub fn Body.is_clear_of(self, move: Move, nib: Nib) -> Bool {
-  corner = (1000 * nib.up + @slope * nib.across).abs()
+  corner = (1000 * nib.up + @slope * nib.across).abs() + 1000 * spread
 
-  max(move.from.x, move.to.x) + nib.across < @left
-    or min(move.from.x, move.to.x) - nib.across > @right
+  max(move.from.x, move.to.x) + nib.across + spread < @left
+    or min(move.from.x, move.to.x) - nib.across - spread > @right
     or max(@depth(move.from), @depth(move.to)) + corner < 1000 * @top
     or min(@depth(move.from), @depth(move.to)) - corner > 1000 * @baseline
 }

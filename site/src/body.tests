@@ -6,10 +6,10 @@ fn move(x1: Coordinate, y1: Coordinate, x2: Coordinate, y2: Coordinate) -> Move 
 }
 
 test "the nib's corners have to stay out, and not just its middle" {
-  expect level.is_clear_of(move(100, 1641, 900, 1641), broad)
-  expect not level.is_clear_of(move(100, 1640, 900, 1640), broad)
-  expect level.is_clear_of(move(5061, 1200, 5061, 1300), broad)
-  expect not level.is_clear_of(move(5060, 1200, 5061, 1300), broad)
+  expect level.is_clear_of(move(100, 1649, 900, 1649), broad)
+  expect not level.is_clear_of(move(100, 1648, 900, 1648), broad)
+  expect level.is_clear_of(move(5069, 1200, 5069, 1300), broad)
+  expect not level.is_clear_of(move(5068, 1200, 5069, 1300), broad)
 }
 
 test "a move can't jump right over the body" {

@@ -18,3 +18,11 @@ pub fn Nib.is_thick(self, move: Move) -> Bool {
   (dx, dy) = (move.to.x - move.from.x, move.to.y - move.from.y)
   4 * @drag(move) * @drag(move) > (@across * @across + @up * @up) * (dx * dx + dy * dy)
 }
+
+// Whatever the nib, a line that's square to its edge is thick, and one along its edge is thin.
+pub proof fn thick_is_across_the_edge(nib: Nib, square: Move, along: Move) {
+  require nib.across > 0 or nib.up > 0
+  require square.to.x - square.from.x == nib.up, square.to.y - square.from.y == nib.across
+  require along.to.x - along.from.x == nib.across, along.to.y - along.from.y == -nib.up
+  claim nib.is_thick(square) and not nib.is_thick(along)
+}
