@@ -65,7 +65,16 @@ h1 em { color: var(--gold) }
 }
 
 .invitation, .watermark { position: absolute; inset: 0; pointer-events: none }
-.invitation p { position: absolute; inset: 43% 0 auto; translate: 0 -50%; margin: 0; text-align: center; color: #4d412b; font-size: clamp(0.95rem, 2.4vw, 1.9rem); font-style: italic }
+.invitation p {
+  position: absolute;
+  inset: 43% 0 auto;
+  translate: 0 -50%;
+  margin: 0;
+  text-align: center;
+  color: #4d412b;
+  font-size: clamp(0.95rem, 2.4vw, 1.9rem);
+  font-style: italic;
+}
 
 /* The specimen's flourishes frame the invitation, which stands in for its name. */
 .watermark { --flourishes: #e2cd9d; width: 100%; height: 100% }
@@ -74,21 +83,59 @@ h1 em { color: var(--gold) }
 
 @keyframes appear { from { opacity: 0 } }
 
-.toolbar { grid-area: toolbar; display: flex; flex-wrap: wrap; gap: 0.5rem 1rem; justify-content: space-between }
+.toolbar {
+  grid-area: toolbar;
+  display: flex;
+  flex-wrap: wrap;
+  gap: 0.5rem 1rem;
+  justify-content: space-between;
+}
 .toolbar .row { --gap: 0.35rem }
 
-.standing { grid-area: standing; position: relative; display: grid; gap: 0.6rem; text-align: center }
-.standing h2 { margin: 0; color: var(--gold); font-size: 2.1rem; font-style: italic; font-weight: 400 }
+.standing {
+  grid-area: standing;
+  position: relative;
+  display: grid;
+  gap: 0.6rem;
+  text-align: center;
+}
+.standing h2 {
+  margin: 0;
+  color: var(--gold);
+  font-size: 2.1rem;
+  font-style: italic;
+  font-weight: 400;
+}
 .standing p { margin: 0.15rem 0 0 }
 .standing [role="status"] { min-height: 7.4rem }
 .added { color: var(--muted-foreground); font-size: 0.9rem }
 .sign { min-height: 3.25rem; font-size: 1.15rem }
 
-.pips { display: flex; gap: 0.8rem; justify-content: center; margin: 0.5rem 0 0; padding: 0; list-style: none }
-.pips li { width: 0.55rem; height: 0.55rem; margin: 0; border: 1px solid var(--gold); rotate: 45deg }
+.pips {
+  display: flex;
+  gap: 0.8rem;
+  justify-content: center;
+  margin: 0.5rem 0 0;
+  padding: 0;
+  list-style: none;
+}
+.pips li {
+  width: 0.55rem;
+  height: 0.55rem;
+  margin: 0;
+  border: 1px solid var(--gold);
+  rotate: 45deg;
+}
 .pips .reached { background: var(--gold) }
 
-.tools { grid-area: tools; display: grid; gap: 0.5rem; align-content: start; padding-top: 0.9rem; border-top: 1px solid #ffffff24 }
+.tools {
+  grid-area: tools;
+  display: grid;
+  gap: 0.5rem;
+  align-content: start;
+  padding-top: 0.9rem;
+  border-top: 1px solid #ffffff24;
+}
 .tools label { margin-block: 0.4rem }
 .setting { display: grid; grid-template-columns: 3rem 1fr; align-items: center }
 .setting fieldset { display: flex; width: 100%; margin: 0 }
@@ -112,24 +159,56 @@ h1 em { color: var(--gold) }
 .free-end { --mark: #12855a }
 .rejected { --mark: #d9730d }
 
-.markings > * { fill: none; stroke: var(--mark); stroke-width: 2; vector-effect: non-scaling-stroke }
+.markings > * {
+  fill: none;
+  stroke: var(--mark);
+  stroke-width: 2;
+  vector-effect: non-scaling-stroke;
+}
 .markings .body { fill: var(--mark); stroke: none }
 .markings .rejected { stroke-width: 1.2; stroke-dasharray: 4 3 }
 
-.legend { position: absolute; inset: auto 0.8rem 0.5rem; display: flex; flex-wrap: wrap; gap: 0 1.1rem; margin: 0; padding: 0; color: #4d412b; font-size: 0.85rem; pointer-events: none }
+.legend {
+  position: absolute;
+  inset: auto 0.8rem 0.5rem;
+  display: flex;
+  flex-wrap: wrap;
+  gap: 0 1.1rem;
+  margin: 0;
+  padding: 0;
+  color: #4d412b;
+  font-size: 0.85rem;
+  pointer-events: none;
+}
 .legend li { display: flex; gap: 0.35rem; align-items: center; margin: 0 }
 .legend li::before { content: ""; width: 1rem; border-top: 2px solid var(--mark) }
 .legend .body::before { border-top-width: 0.7rem }
 .legend .rejected::before { border-top-style: dashed }
-.legend .free-end::before { width: 0.75rem; height: 0.75rem; border: 2px solid var(--mark); border-radius: 50% }
+.legend .free-end::before {
+  width: 0.75rem;
+  height: 0.75rem;
+  border: 2px solid var(--mark);
+  border-radius: 50%;
+}
 
 /* The sheet */
 
-.sheet { margin-top: 2.5rem; padding: clamp(1.25rem, 4vw, 3rem); outline: 3px double #c9ae72; outline-offset: -0.7rem }
+.sheet {
+  margin-top: 2.5rem;
+  padding: clamp(1.25rem, 4vw, 3rem);
+  outline: 3px double #c9ae72;
+  outline-offset: -0.7rem;
+}
 .sheet hgroup { text-align: center }
 .sheet h2 { margin: 0; font-size: clamp(1.4rem, 4vw, 2rem); font-style: italic; font-weight: 400 }
 .sheet p { margin: 0; color: var(--pencil) }
-.sheet ol { display: grid; grid-template-columns: repeat(12, 1fr); gap: 1.5rem; margin: 1.5rem 0 0; padding: 0 }
+.sheet ol {
+  display: grid;
+  grid-template-columns: repeat(12, 1fr);
+  gap: 1.5rem;
+  margin: 1.5rem 0 0;
+  padding: 0;
+}
 
 /* The grander a signature is, the more room it gets. */
 .entry { grid-column: span 3; min-width: 0; margin: 0; list-style: none; text-align: center }
@@ -137,10 +216,23 @@ h1 em { color: var(--gold) }
 .entry:nth-child(n + 8) { grid-column: span 6 }
 .entry > svg, .vacancy { width: 100%; aspect-ratio: 3 / 2 }
 .entry > svg { display: block }
-.caption { display: flex; gap: 0.2rem; align-items: center; justify-content: center; min-height: 2.2rem }
+.caption {
+  display: flex;
+  gap: 0.2rem;
+  align-items: center;
+  justify-content: center;
+  min-height: 2.2rem;
+}
 .caption button { color: var(--pencil) }
 .caption button:hover { background: #0000000f }
-.entry h3 { margin: 0; color: var(--pencil); font-size: 1rem; font-variant: small-caps; font-weight: 400; letter-spacing: 0.12em }
+.entry h3 {
+  margin: 0;
+  color: var(--pencil);
+  font-size: 1rem;
+  font-variant: small-caps;
+  font-weight: 400;
+  letter-spacing: 0.12em;
+}
 .reached h3 { color: inherit }
 .vacancy { display: grid; place-items: center; border: 1px dashed #d8c79f; font-style: italic }
 

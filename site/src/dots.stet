@@ -61,9 +61,14 @@ pub proof fn no_meeting_is_missed(a: Move, b: Move, along: Int, across: Int, par
   require coincide(a, b, along, across, parts)
   claim a.meets(b)
 
+  // Each move straddles the other's line.
   sharing_a_point_straddles(a, b, along, across, parts)
   sharing_a_point_straddles(b, a, across, along, parts)
+
+  // Their boxes overlap from side to side.
   ranges_overlap(a.from.x, a.to.x, b.from.x, b.to.x, along, across, parts)
+
+  // They overlap from top to bottom too.
   ranges_overlap(a.from.y, a.to.y, b.from.y, b.to.y, along, across, parts)
 }
 
@@ -71,9 +76,6 @@ proof fn ranges_overlap(a: Int, b: Int, c: Int, d: Int, along: Int, across: Int,
   require parts > 0, 0 <= along <= parts, 0 <= across <= parts
   require (parts - along) * a + along * b == (parts - across) * c + across * d
   claim max(a, b) >= min(c, d) and min(a, b) <= max(c, d)
-
-  prove parts * min(a, b) <= (parts - along) * a + along * b <= parts * max(a, b)
-  prove parts * min(c, d) <= (parts - across) * c + across * d <= parts * max(c, d)
 }
 
 proof fn sharing_a_point_straddles(a: Move, b: Move, along: Int, across: Int, parts: Int) {

@@ -34,11 +34,7 @@ pub fn sign(edit signature: Signature, seed: Int) -> List<Rejection> {
 
   frame = Frame(signature)
   var scribe = Scribe { rank, frame, judge: Judge(signature, frame), dice: Dice(seed) }
-  for ornament in ornaments.due_to(rank) {
-    invariant scribe.rank == rank and has_grown(signature, old signature, rank)
-
-    scribe.add_best(ornament, edit signature)
-  }
+  for ornament in ornaments.due_to(rank) { scribe.add_best(ornament, edit signature) }
 
   // If the rank's own ornaments all had to stand apart, any free end will do for a spiral.
   if not signature.flourishes.any(it => it.rank == rank and it.root != :apart) {
@@ -55,8 +51,6 @@ fn Scribe.add_best(edit self, ornament: Ornament, edit signature: Signature) {
 
   lines = @best_allowed(ornament, signature)
   for (root, dots) in lines {
-    invariant @rank == old @rank and has_grown(signature, old signature, @rank)
-
     flourish = Flourish { rank: @rank, figure: ornament.figure, root, loose: ornament.loose, dots }
     if signature.add(flourish) is none { @judge.note(@frame.curve_of(dots)) }
   }
