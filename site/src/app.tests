@@ -159,3 +159,12 @@ test "nothing that's pressed at random breaks the page" {
   tab = open_desk()
   tab.run_random_steps(40)
 }
+
+test "a Redo is kept through a reload, and a pip is lit for each signing" {
+  tab = open_desk()
+  tab.click("Amelia")
+  sign(tab, times: 2)
+  for control in ["Undo", "Redo"] { tab.click(control) }
+  tab.reload()
+  expect tab.texts(css(".standing h2")) == ["Notary"] and tab.count(css(".pips .reached")) == 2
+}

@@ -48,3 +48,17 @@ test "a download has the ink that the sheet shows at that rank, in the chosen co
   expect svg.split_text(" fill=\"").list()[1..].map(rest => copy rest.cut('"').0)
     == ["#a87b1c", "#1b2f6b"]
 }
+
+test "a name can be signed after its nib is changed" {
+  tab = open_desk()
+  for control in ["Amelia", "Poster"] { tab.click(control) }
+  sign(tab)
+  expect tab.texts(css(".standing h2")) == ["Clerk"]
+}
+
+test "the ink is remembered, even if nothing is written with it" {
+  tab = open_desk()
+  tab.click("Walnut and green")
+  tab.reload()
+  expect tab.attribute("Walnut and green", "aria-pressed") == "true"
+}
