@@ -45,4 +45,18 @@ pub proof fn no_ink_gets_in(body: Body, move: Move, nib: Nib, along: Int, out: I
   spec x = (parts - along) * move.from.x + along * move.to.x + out * nib.across
   spec y = (parts - along) * move.from.y + along * move.to.y - out * nib.up
   claim not holds(body, x, y, parts)
+
+  // From side to side, the point is within the nib's reach of the move.
+  stays_within(move.from.x, move.to.x, nib.across, along, out, parts)
+
+  // So it is in depth, once the slope has been taken out.
+  spec corner = -(1000 * nib.up + body.slope * nib.across)
+  stays_within(body.depth(move.from), body.depth(move.to), corner, along, out, parts)
+}
+
+proof fn stays_within(from: Int, to: Int, reach: Int, along: Int, out: Int, parts: Int) {
+  require parts > 0, 0 <= along <= parts, -parts <= out <= parts
+
+  spec point = (parts - along) * from + along * to + out * reach
+  claim parts * (min(from, to) - reach.abs()) <= point <= parts * (max(from, to) + reach.abs())
 }
