@@ -5,11 +5,15 @@
 import ./body { Body }
 import ./dots
 import ./signature { Stroke }
-import ./vector { Vector, at }
+import ./vector { Bounds, Vector, at }
 
 const row_height = 2.0
-const least_height = 16.0
+const least_rows = 8
+const least_height = F64(least_rows) * row_height
 const least_travel = 100.0
+
+// A pen that turns back by no more points than this is only trembling.
+const tremor = 4.0
 
 // A row is in the body if it has this share of the busiest row's crossings.
 const busy_share = 0.42
@@ -20,19 +24,29 @@ const tail_dots = 7
 // There's one body for each line of writing, with the busiest first.
 pub fn bodies_of(strokes: [Stroke]) -> List<Body> {
   var curves = strokes.map(stroke => stroke.dots.map(vector.of_dot)).filter(it => it.size > 1)
-  var bodies = List<Body>()
+  var bodies = List<Body>(), placed = List<Bounds>()
   while not curves.is_empty() {
-    band = busiest_band(curves)
+    band = busiest_band(curves).taking_in(curves)
 
-    // What's left once the lines are gone is dots, bars and accents.
-    if not bodies.is_empty() and band.travel < least_travel { break }
+    // Once the lines are gone, what's left is dots, bars and parts of capitals.
+    is_line = band.travel >= least_travel or curves.any(curve => is_lone_letter(curve, placed))
+    if not bodies.is_empty() and not is_line { break }
     bodies.push(body_in(band, curves))
-    count = curves.size
-    curves.retain(curve => not band.runs_through(curve))
-    if curves.size == count { break }
+    in_line = curves.filter(curve => band.accounts_for(curve))
+    if in_line.is_empty() { break }
+    placed.extend(in_line.map(curve => vector.bounds_of(curve)))
+    curves.retain(curve => not band.accounts_for(curve))
   }
 
   bodies
+}
+
+// Even an i stands upright, as a dot or a bar doesn't. But a stroke that touches a letter which has
+// been placed is a part of that letter, such as the arm of a K.
+fn is_lone_letter(curve: [Vector], placed: [Bounds]) -> Bool {
+  bounds = vector.bounds_of(curve)
+  bounds.height() > max(least_height, bounds.width() / 2.0)
+    and not placed.any(letter => letter.widened(tremor).overlaps(bounds))
 }
 
 // A place's level is how far down it is once the slope has been taken out.
@@ -43,10 +57,45 @@ data Band { slope: F64, top: F64, bottom: F64, travel: F64 }
 
 fn Band.holds(self, place: Vector) -> Bool { @top <= level(place, @slope) <= @bottom }
 
-// A tail that only dips in from the line above doesn't count.
-fn Band.runs_through(self, curve: [Vector]) -> Bool {
+// Whether the curve lies in the band, or runs through its middle. A tail that only dips in from the
+// line above doesn't count.
+fn Band.accounts_for(self, curve: [Vector]) -> Bool {
   above = curve.count(place => level(place, @slope) < (@top + @bottom) / 2.0)
-  min(above, curve.size - above) * 10 >= curve.size
+  min(above, curve.size - above) * 10 >= curve.size or curve.all(place => @holds(place))
+}
+
+// A few printed letters say little about their slope, and seldom stand quite in line. So the band
+// grows to hold each stroke that lies mostly inside it, unless that's a bar or a tall letter.
+fn Band.taking_in(self, curves: [List<Vector>]) -> Band {
+  height = @bottom - @top
+  spans = curves.filter_map(curve => {
+    levels = curve.map(place => level(place, @slope))
+    Span { head: try levels.min(), foot: try levels.max() }
+  })
+
+  letters = spans.filter(span => span.height() > 0.3 * height and @share_of(span) > 0.5)
+  var small = letters.filter(span => span.height() < 1.4 * height and @share_of(span) > 0.6)
+
+  // In a very short name the band may be only the top of an e, so the shortest letter counts too.
+  is_short = @travel < 6.0 * height
+  if is_short and letters.min_by(span => span.height()) is some(shortest) { small.push(shortest) }
+
+  var grown = copy self
+  for span in small {
+    grown.top = min(grown.top, span.head)
+    grown.bottom = max(grown.bottom, span.foot)
+  }
+
+  grown
+}
+
+// The highest and lowest levels of a stroke.
+data Span { head: F64, foot: F64 }
+
+fn Span.height(self) -> F64 { @foot - @head }
+
+fn Band.share_of(self, span: Span) -> F64 {
+  (min(span.foot, @bottom) - max(span.head, @top)) / span.height()
 }
 
 // How many times each ruled line crosses the ink, from the one at the level `top` downward.
@@ -57,7 +106,7 @@ fn rule(curves: [List<Vector>], slope: F64) -> Ruling {
   top = levels.filter_map(it => it.min()).min() else 0.0
   var counts = List<Int>()
   for curve in levels {
-    rows = curve.map(it => ((it - top) / row_height).to_int_clamped(0, 100_000))
+    rows = turns_in(curve).map(it => ((it - top) / row_height).to_int_clamped(0, 100_000))
     for i in 1..rows.size {
       (upper, lower) = (min(rows[i - 1], rows[i]), max(rows[i - 1], rows[i]))
       while counts.size < lower { counts.push(0) }
@@ -68,6 +117,23 @@ fn rule(curves: [List<Vector>], slope: F64) -> Ruling {
   Ruling { slope, top, counts }
 }
 
+// The levels at which a curve turns from going down to going up, or back again. A tremor isn't a
+// turn, or else a bar that lay along a ruled line would cross it more often than all the letters.
+fn turns_in(levels: [F64]) -> List<F64> {
+  var turns: List<F64> = [levels[0]], furthest = levels[0]
+  for here in levels {
+    last_turn = copy turns[turns.size - 1]
+    if (here - furthest) * (furthest - last_turn) >= 0.0 {
+      furthest = here
+    } else if (here - furthest).abs() > tremor {
+      turns.push(furthest)
+      furthest = here
+    }
+  }
+
+  turns + [furthest]
+}
+
 // The crossings are packed into the fewest rows when the ruling slopes as the writing does. A short
 // name says little about its slope, so a level ruling gets the benefit of the doubt.
 fn Ruling.fit(self) -> F64 {
@@ -75,11 +141,14 @@ fn Ruling.fit(self) -> F64 {
   F64(@counts.sum(count => count * count) + 1) / (total * total) * (1.0 - 0.6 * @slope.abs())
 }
 
+// The count that's reached by enough rows to make a body. A few rows may have more, where arches
+// and bars happen to line up, and in a short name those would outweigh the rest.
+fn Ruling.steady_peak(self) -> Int { @counts.sorted().reversed().get(least_rows - 1) else 0 }
+
 fn busiest_band(curves: [List<Vector>]) -> Band {
   rulings = List.filled_by(41, i => rule(curves, F64(i - 20) * 0.02))
   ruling = rulings.max_by(it => it.fit()) else panic("there are 41 rulings")
-  crossings = ruling.counts.max() else 0
-  (first, end) = busiest_rows(ruling.counts, F64(crossings) * busy_share)
+  (first, end) = busiest_rows(ruling.counts, F64(ruling.steady_peak()) * busy_share)
   (top, bottom) = (ruling.top + F64(first) * row_height, ruling.top + F64(end + 1) * row_height)
   travel = F64(ruling.counts[first..end].sum()) * row_height
   Band { slope: ruling.slope, top: min(top, bottom - least_height), bottom, travel }

@@ -1,11 +1,12 @@
+import ./alphabet { Hand, italic, plain, tall, unsteady }
 import ./hands
 import ./samples { Sample }
 
-// Whether the body's top and baseline are within 5 points of these heights, in the pad's middle.
-fn lies_between(body: Body, top: F64, bottom: F64) -> Bool {
+// Whether the body's top and baseline are near these heights, in the pad's middle.
+fn lies_between(body: Body, top: F64, bottom: F64, within: F64 = 5.0) -> Bool {
   drop = F64(body.slope) / 2.0
-  (F64(body.top) / 10.0 + drop).is_near(top, 5.0)
-    and (F64(body.baseline) / 10.0 + drop).is_near(bottom, 5.0)
+  (F64(body.top) / 10.0 + drop).is_near(top, within)
+    and (F64(body.baseline) / 10.0 + drop).is_near(bottom, within)
 }
 
 test "the body is the small letters, without the capitals, tall letters or tails" {
@@ -43,4 +44,98 @@ test "even a level dash has a body, and blank paper has none" {
   [body] = bodies_of([hands.through([(400.0, 300.0), (600.0, 300.0)])]) else panic("it's one line")
   expect body.top < 3000 <= body.baseline and body.left < 4300 and body.right > 5700
   expect bodies_of([]).is_empty()
+}
+
+// How far the furthest of these places is from every body. The first and last 21 points of a line
+// are the pen's way in and out, which a body needn't hold.
+fn furthest_outside(places: [Vector], bodies: [Body]) -> F64 {
+  distances = places.map(
+    place => bodies
+        .map(body => {
+          y = place.y - F64(body.slope) / 1000.0 * place.x
+          up_or_down = max(F64(body.top) / 10.0 - y, y - F64(body.baseline) / 10.0)
+          sideways = max(F64(body.left) / 10.0 - place.x, place.x - F64(body.right) / 10.0)
+          max(0.0, max(up_or_down, sideways - 21.0))
+        })
+        .min()
+      else panic("there's no body")
+  )
+  distances.max() else panic("there are no small letters")
+}
+
+// Whether a small letter sticks out of the bodies by more than a quarter of its height.
+fn is_missed(name: Str, hand: Hand) -> Bool {
+  printed = hand.print(name)
+  furthest_outside(printed.small, bodies_of(printed.strokes)) > hand.size / 4.0
+}
+
+test "the foot of an L that lies along the slope isn't taken for the body" {
+  [body] = bodies_of(hands.li()) else panic("it's one line")
+  expect body.top <= 2540 and 3340 <= body.baseline <= 3520 and body.slope == 0
+  expect body.left <= 4000 and body.right >= 5300
+}
+
+test "a bar that trembles along a ruled line isn't taken for the body" {
+  bar = hands.through(List.filled_by(40, i => (290.0 + 9.0 * F64(i), 399.0 + F64(i % 2) * 3.0)))
+  expect lies_between(bodies_of(hands.capitals() + [bar])[0], 250.0, 350.0)
+}
+
+test "printed names have their small letters in the body, in any hand and on any slope" {
+  set_time_limit(120s)
+  hand = Hand {
+    ..each(plain, tall, italic, unsteady),
+    slope: each(-0.2, -0.12, -0.05, 0.0, 0.06, 0.12),
+  }
+
+  names = "Li Ed Liz Al Jo Ty Kit Eve Max Lily Will Pip Meg Ivy Flo Amy Anna Peggy Philip Margaret"
+  expect names.words().list().filter(name => is_missed(name, hand)) == []
+}
+
+test "so does every capital with every small letter" {
+  set_time_limit(120s)
+  hand = Hand { ..each(plain, tall, italic, unsteady), slope: each(-0.12, 0.12) }
+  small = "abcdefghijklmnopqrstuvwxyz".chars.list()
+  names =
+    "ABCDEFGHIJKLMNOPQRSTUVWXYZ".chars.list().flat_map(first => small.map(it => "{first}{it}"))
+  expect names.filter(name => is_missed(name, hand)) == []
+}
+
+// Whether the body is the band of this size and slope that stands on (500, `baseline`), to within a
+// quarter of the size. It has to be that close in the middle, and fall no further short at the
+// ends.
+fn fits(body: Body, baseline: F64, size: F64, slope: F64) -> Bool {
+  ends = [F64(body.left) / 10.0, F64(body.right) / 10.0]
+  band = ends.flat_map(x => [0.0, size].map(up => at(x, baseline + slope * (x - 500.0) - up)))
+  lies_between(body, baseline - size, baseline, within: size / 4.0)
+    and furthest_outside(band, [body]) <= size / 4.0
+}
+
+test "a printed name that's mostly small letters has a body that's no taller than they are" {
+  hand = Hand { ..each(plain, tall, italic), slope: each(-0.12, 0.0, 0.12) }
+  [body] = bodies_of(hand.print(each("Marianne", "Susanna")).strokes) else panic("it's one line")
+  expect fits(body, hand.baseline, hand.size, hand.slope)
+}
+
+test "a short line has a body too, above or below a longer one" {
+  set_time_limit(120s)
+  hand = Hand { size: each(30.0, 60.0), slope: each(-0.12, 0.0, 0.06) }
+  for first in ["i", "Li", "Kit", "Peggy"] {
+    for second in ["i", "Ed", "Kit", "William"] {
+      upper = Hand { ..hand, baseline: 200.0 }.print(first)
+      lower = Hand { ..hand, baseline: 200.0 + 3.0 * hand.size }.print(second)
+      bodies = bodies_of(upper.strokes + lower.strokes)
+      expect furthest_outside(upper.small + lower.small, bodies) <= hand.size / 4.0
+    }
+  }
+}
+
+test "joined-up writing is found at any size and on any slope" {
+  (scale, slope) = (each(0.4, 0.7, 1.1), each(-0.3, -0.1, 0.04, 0.2))
+  strokes = hands.moved(each(Sample.all).strokes(), place => {
+    from_middle = (place - at(500.0, 360.0)) * scale
+    at(500.0 + from_middle.x, 360.0 + from_middle.y + slope * from_middle.x)
+  })
+
+  [body] = bodies_of(strokes) else panic("it's one line")
+  expect fits(body, 360.0, 64.0 * scale, slope)
 }

@@ -18,10 +18,10 @@ test "Amelia's free ends are the foot and the bar of the A, and the tail of the 
 }
 
 test "an end that points straight at other ink isn't free" {
-  stem = hands.through([(900.0, 100.0), (900.0, 150.0)])
-  bar = hands.through([(880.0, 165.0), (920.0, 165.0)])
-  expect places(hands.signature_of(hands.capitals() + [stem])).has((900.0, 150.0))
-  expect not places(hands.signature_of(hands.capitals() + [stem, bar])).has((900.0, 150.0))
+  stem = hands.through([(900.0, 250.0), (900.0, 450.0)])
+  bar = hands.through([(880.0, 465.0), (920.0, 465.0)])
+  expect places(hands.signature_of(hands.capitals() + [stem])).has((900.0, 450.0))
+  expect not places(hands.signature_of(hands.capitals() + [stem, bar])).has((900.0, 450.0))
 }
 
 test "a flourish uses up its end, and leaves a new one only if it's loose" {

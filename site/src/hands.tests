@@ -38,3 +38,11 @@ pub fn capitals() -> List<Stroke> {
     through([(555.0, 250.0), (555.0, 350.0), (620.0, 350.0)]),
   ]
 }
+
+// "Li", printed a little uphill. The i reaches from 254 down to 334.
+pub fn li() -> List<Stroke> {
+  [
+    through([(400.0, 150.0), (400.0, 350.0), (500.0, 338.0)]),
+    through([(530.0, 254.0), (530.0, 334.0)]),
+  ]
+}

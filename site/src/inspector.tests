@@ -40,12 +40,14 @@ fn is_thick(piece: Piece, slant: F64) -> Bool {
 
 // How many times the nib's middle or a corner of it is inside a body while drawing a flourish.
 pub fn trespasses(signature: Signature) -> Int {
+  signature.bodies.sum(body => trespasses_on(baseline.corners(body), signature))
+}
+
+// The same for any four corners, in clockwise order, such as where the letters really are.
+pub fn trespasses_on(corners: [Vector], signature: Signature) -> Int {
   corner = corner_of(signature)
   places = signature.flourishes.flat_map(it => it.dots.map(vector.of_dot))
   ink = places.flat_map(place => [place - corner, place, place + corner])
-  signature.bodies.sum(body => {
-    outline = baseline.corners(body)
-    edges = pieces_of(outline + [outline[0]])
-    ink.count(place => edges.all(edge => (edge.to - edge.from).cross(place - edge.from) > 0.0))
-  })
+  edges = pieces_of(corners + [corners[0]])
+  ink.count(place => edges.all(edge => (edge.to - edge.from).cross(place - edge.from) > 0.0))
 }

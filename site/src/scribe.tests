@@ -1,8 +1,9 @@
+import ./alphabet { Hand }
 import ./hands
 import ./inspector
 import ./samples { Sample }
 import ./signature { Stroke }
-import ./vector
+import ./vector { at }
 
 // Signs all the way up, and checks every rule on the way.
 fn crowned(take signature: Signature, seed: Int) -> Signature {
@@ -29,6 +30,10 @@ test "a sample name rises to emperor, in balance, carrying on from a free end at
     expect signature.flourishes.any(it => it.rank == rank and it.root != :apart)
   }
 
+  // Every sample has small letters from 300 to 720, between the heights 296 and 360.
+  letters = [at(300.0, 298.0), at(720.0, 298.0), at(720.0, 358.0), at(300.0, 358.0)]
+  expect inspector.trespasses_on(letters, signature) == 0
+
   ink = ink_of(signature.flourishes, Frame(signature))
   expect (ink.sum(place => place.x) / F64(ink.size)).abs() < 0.5
 }
@@ -51,6 +56,21 @@ test "awkward handwriting rises to emperor too" {
   pole = [hands.through([(0.0, 0.0), (0.0, 620.0)])]
   strokes: List<Stroke> = each(hands.uphill(), hands.two_lines(), hands.capitals(), dab, dash, pole)
   _ = crowned(hands.signature_of(strokes), 11)
+}
+
+test "a short printed name on a slope is signed round where its small letters really are" {
+  set_time_limit(120s)
+  name = each("Li", "Ed", "Liz", "Al")
+  hand = Hand { ..alphabet.tall, slope: each(-0.12, 0.06) }
+  signature = crowned(hands.signature_of(hand.print(name).strokes), 3)
+  expect inspector.trespasses_on(hand.heart_of(name), signature) == 0
+}
+
+test "no flourish may be drawn through the i of Li, or between it and the L" {
+  signature = hands.signature_of(hands.li())
+  for line in [[(490.0, 322.0), (570.0, 266.0)], [(450.0, 290.0), (500.0, 290.0)]] {
+    expect signature.objection_to(hands.through(line).dots) == :enters_the_letters
+  }
 }
 
 test "the rules hold for the narrowest and the broadest nib, at either extreme of slant" {
