@@ -18,7 +18,7 @@ pub type Loose = neither | last | both
 
 pub data Flourish { rank: Rank, figure: Figure, root: Root, loose: Loose, dots: List<Dot> }
 
-pub type Objection = enters_the_letters | thick_crosses_thick
+pub type Objection = enters_the_letters | thick_crosses_thick | out_of_turn
 
 pub type Signature {
   pub readonly nib: Nib,
@@ -26,6 +26,13 @@ pub type Signature {
   pub readonly bodies: List<Body>,
   pub readonly flourishes: List<Flourish>,
 }
+  // The name as written has no flourishes, and the signings follow in order of rank.
+  claim every flourish in @flourishes { flourish.rank != :plain }
+  claim every later in 0..@flourishes.size {
+    every earlier in 0..later {
+      Int(@flourishes[earlier].rank) <= Int(@flourishes[later].rank)
+    }
+  }
   // No flourish enters the main body of the letters.
   claim every flourish in @flourishes { keeps_out(flourish.dots, @bodies, @nib) }
   // No flourish lays a thick line across another, be it the handwriting's, its own or an earlier
@@ -72,52 +79,74 @@ pub fn Signature.new(nib: Nib, take strokes: List<Stroke>, take bodies: List<Bod
   Signature { nib, strokes, bodies, flourishes: [] }
 }
 
-pub fn Signature.rank(self) -> Rank { @flourishes.last()?.rank else :plain }
+pub fn Signature.rank(self) -> Rank {
+  claim (result == :plain) == @flourishes.is_empty()
+  claim every flourish in @flourishes { Int(flourish.rank) <= Int(result) }
+
+  @flourishes.last()?.rank else :plain
+}
 
 // The flourishes that the signature had when it was signed at this rank.
 pub fn Signature.flourishes_at(self, rank: Rank) -> List<Flourish> {
-  claim every flourish in @flourishes { result.has(flourish) == (Int(flourish.rank) <= Int(rank)) }
-  claim every flourish in result { @flourishes.has(flourish) }
+  claim result.size <= @flourishes.size
+  claim every i, flourish in @flourishes {
+    if Int(flourish.rank) <= Int(rank) { result.get(i) == flourish } else { i >= result.size }
+  }
 
-  @flourishes.filter(flourish => Int(flourish.rank) <= Int(rank))
+  @flourishes[..@count_up_to(Int(rank))]
 }
 
-// Each signing keeps all the flourishes of the ones before.
+fn Signature.count_up_to(self, level: Int) -> Size {
+  claim result <= @flourishes.size
+  claim every i, flourish in @flourishes { (i < result) == (Int(flourish.rank) <= level) }
+
+  @flourishes.find_where(flourish => Int(flourish.rank) > level) else @flourishes.size
+}
+
+// Each signing keeps all the flourishes of the ones before, in their places.
 pub proof fn grander_keeps_humbler(signature: Signature, humbler: Rank, grander: Rank) {
   require Int(humbler) <= Int(grander)
-  claim every flourish in signature.flourishes_at(humbler) {
-    signature.flourishes_at(grander).has(flourish)
+  claim every i, flourish in signature.flourishes_at(humbler) {
+    signature.flourishes_at(grander).get(i) == flourish
   }
+}
+
+// The pad and the latest entry on the sheet lose nothing, and the name as written gains nothing.
+pub proof fn all_show_at_its_own_rank(signature: Signature) {
+  claim signature.flourishes_at(signature.rank()) == signature.flourishes
+  claim signature.flourishes_at(:plain).is_empty()
 }
 
 // Adds the flourish, or says which rule it would break.
 pub fn Signature.add(edit self, flourish: Flourish) -> Objection? {
-  claim result == (old self).objection_to(flourish.dots)
+  spec is_in_turn = flourish.rank != :plain and Int(flourish.rank) >= Int((old self).rank())
+  claim result == if is_in_turn { (old self).objection_to(flourish.dots) } else { :out_of_turn }
 
   // The handwriting is never altered, and no flourish is lost.
   claim @strokes == old @strokes and @nib == old @nib and @bodies == old @bodies
   claim @flourishes == if result is none { old @flourishes + [flourish] } else { old @flourishes }
 
+  if flourish.rank == :plain or Int(flourish.rank) < Int(@rank()) { return :out_of_turn }
   objection = @objection_to(flourish.dots)
   if objection is none { @flourishes.push(flourish) }
   objection
 }
 
-// Takes off the flourishes of the latest signing, so that it can be done again.
+// Takes off all the flourishes of the latest signing and no others, so that it can be done again.
 pub fn Signature.take_back(edit self) {
   claim @strokes == old @strokes and @nib == old @nib and @bodies == old @bodies
   claim @flourishes.size <= old @flourishes.size
   claim every i, flourish in old @flourishes {
-    if i < @flourishes.size {
-      @flourishes[i] == flourish
+    if flourish.rank == (old self).rank() {
+      i >= @flourishes.size
     } else {
-      flourish.rank == (old self).rank()
+      @flourishes.get(i) == flourish
     }
   }
 
-  latest = @rank()
-  last_kept = @flourishes.find_last_where(flourish => flourish.rank != latest) else -1
-  @flourishes.truncate(last_kept + 1)
+  claim (old self).rank() == :plain or Int(@rank()) < Int((old self).rank())
+
+  @flourishes.truncate(@count_up_to(Int(@rank()) - 1))
 }
 
 pub fn Signature.objection_to(self, dots: [Dot]) -> Objection? {
@@ -127,6 +156,7 @@ pub fn Signature.objection_to(self, dots: [Dot]) -> Objection? {
     and (every other in @flourishes { crosses_lightly(dots, other.dots, @nib) })
   claim (result == :enters_the_letters) == not keeps_out(dots, @bodies, @nib)
   claim (result is none) == (keeps_out(dots, @bodies, @nib) and is_light)
+  claim result != :out_of_turn
 
   if @bodies.any(body => enters(dots, body, @nib)) { return :enters_the_letters }
   is_blotted = blots_itself(dots, @nib)

@@ -58,3 +58,24 @@ test "an earlier signing shows only what it had at the time, and the latest can 
   signature.take_back()
   expect signature.flourishes == [first]
 }
+
+test "a clerk's flourish can't follow a duke's, and the name as written can have none" {
+  var signature = descender()
+  expect signature.add(flourish_through([(0, 3000), (3000, 3000)], rank: :plain)) == :out_of_turn
+  expect signature.add(flourish_through([(0, 3000), (3000, 3000)], rank: :duke)) is none
+  expect signature.add(flourish_through([(0, 3500), (3000, 3500)], rank: :clerk)) == :out_of_turn
+  expect signature.rank() == :duke and signature.flourishes_at(:duke).size == 1
+}
+
+test "taking back removes the whole of one signing each time, until none is left" {
+  var signature = descender()
+  for i, rank in [Rank.clerk, :clerk, :knight, :knight, :knight] {
+    y = 3000 + 100 * i
+    expect signature.add(flourish_through([(0, y), (3000, y)], rank: rank)) is none
+  }
+
+  for left in [2, 0, 0] {
+    signature.take_back()
+    expect signature.flourishes.size == left
+  }
+}

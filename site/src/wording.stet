@@ -33,6 +33,7 @@ expect listed([counted(:loop, 2), counted(:crown, 1), counted(:spiral, 3)])
 table reason(objection: Objection) -> Str {
   :enters_the_letters  => "entering the letters"
   :thick_crosses_thick => "crossing thick with thick"
+  :out_of_turn         => "coming out of turn"
 }
 
 // There's a line for each rule that was broken.
