@@ -41,14 +41,21 @@ pub fn Move.meets(self, other: Move) -> Bool {
   @shares_a_box_with(other) and @straddles(other) and other.straddles(self)
 }
 
-// A move that carries on from an end of an earlier one joins it, and doesn't cross it.
-pub fn Move.crosses(self, earlier: Move) -> Bool {
-  @meets(earlier) and @from != earlier.to and @from != earlier.from
+pub fn Move.reversed(self) -> Move { Move { from: @to, to: @from } }
+
+// Whether this move begins where the other stops, and doesn't go straight back over it.
+pub fn Move.carries_on(self, before: Move) -> Bool {
+  @from == before.to and (before.side_of(@to) != 0 or @headway_along(before) > 0)
+}
+
+// Positive if two moves go more the same way than opposite ways.
+fn Move.headway_along(self, other: Move) -> Int {
+  (@to.x - @from.x) * (other.to.x - other.from.x) + (@to.y - @from.y) * (other.to.y - other.from.y)
 }
 
 // Whether the point `along / parts` of the way along one move is also the point `across / parts` of
 // the way along another.
-spec fn coincide(a: Move, b: Move, along: Int, across: Int, parts: Int) -> Bool {
+pub spec fn coincide(a: Move, b: Move, along: Int, across: Int, parts: Int) -> Bool {
   parts > 0
     and 0 <= along <= parts
     and 0 <= across <= parts
@@ -70,6 +77,30 @@ pub proof fn no_meeting_is_missed(a: Move, b: Move, along: Int, across: Int, par
 
   // They overlap from top to bottom too.
   ranges_overlap(a.from.y, a.to.y, b.from.y, b.to.y, along, across, parts)
+}
+
+// A move that carries on from another shares no point with it but the joint.
+pub proof fn only_the_joint_is_shared(a: Move, before: Move, along: Int, across: Int, parts: Int) {
+  require a.carries_on(before), coincide(a, before, along, across, parts)
+  claim along == 0 and across == parts
+
+  // The way on from the joint to the shared point is also the way back along the move before.
+  spec back = parts - across
+  spec x = a.to.x - a.from.x
+  spec y = a.to.y - a.from.y
+  spec last_x = before.to.x - before.from.x
+  spec last_y = before.to.y - before.from.y
+  prove along * x == -back * last_x and along * y == -back * last_y
+  goes_nowhere(x, y, last_x, last_y, along, back)
+}
+
+proof fn goes_nowhere(x: Int, y: Int, last_x: Int, last_y: Int, on: Int, back: Int) {
+  require on >= 0, back >= 0, on * x == -back * last_x, on * y == -back * last_y
+  require last_x * y - last_y * x != 0 or x * last_x + y * last_y > 0
+  claim on == 0 and back == 0
+
+  prove on * (last_x * y - last_y * x) == 0
+  prove on * (x * last_x + y * last_y) == -back * (last_x * last_x + last_y * last_y)
 }
 
 proof fn ranges_overlap(a: Int, b: Int, c: Int, d: Int, along: Int, across: Int, parts: Int) {

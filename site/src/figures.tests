@@ -4,8 +4,8 @@ fn crossings(curve: [Vector]) -> Int {
   line = curve.map(place => (place * 100.0).to_dot())
   var count = 0
   for later in 1..line.size {
-    for earlier in 1..later {
-      if move_to(line, later).crosses(move_to(line, earlier)) { count += 1 }
+    for earlier in 1..later - 1 {
+      if move_to(line, later).meets(move_to(line, earlier)) { count += 1 }
     }
   }
 

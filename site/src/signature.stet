@@ -1,7 +1,7 @@
 // The brief's rules. Other files can't write a Signature's fields, and `add` is the only way to
 // give it a flourish, so whatever proposes them needs no trust.
 import ./body { Body }
-import ./dots { Dot, move_to }
+import ./dots { Dot, Move, move_to }
 import ./nib { Nib }
 import ./ranks { Rank }
 
@@ -46,6 +46,10 @@ pub type Signature {
       crosses_lightly(@flourishes[later].dots, @flourishes[earlier].dots, @nib)
     }
   }
+  // Nor do thick lines fork at an end, since two that left it in opposite ways would make a cross.
+  claim every i, flourish in @flourishes {
+    not forks(flourish.dots, @strokes, @flourishes[..i], @nib)
+  }
 
 spec fn keeps_out(dots: [Dot], bodies: [Body], nib: Nib) -> Bool {
   every body in bodies {
@@ -53,23 +57,51 @@ spec fn keeps_out(dots: [Dot], bodies: [Body], nib: Nib) -> Bool {
   }
 }
 
-spec fn is_blot(later: [Dot], at: Int, earlier: [Dot], over: Int, nib: Nib) -> Bool {
-  require 1 <= at < later.size, 1 <= over < earlier.size
-
-  (top, under) = (move_to(later, at), move_to(earlier, over))
-  nib.is_thick(top) and nib.is_thick(under) and top.crosses(under)
+spec fn is_blot(top: Move, under: Move, nib: Nib) -> Bool {
+  nib.is_thick(top) and nib.is_thick(under) and top.meets(under)
 }
 
+// Only a flourish's first move may touch a thick line, and only by carrying on from one of its
+// ends.
 spec fn crosses_lightly(later: [Dot], earlier: [Dot], nib: Nib) -> Bool {
   every at in 1..later.size {
-    every over in 1..earlier.size { not is_blot(later, at, earlier, over, nib) }
+    every over in 1..earlier.size {
+      not is_blot(move_to(later, at), move_to(earlier, over), nib)
+        or (at == 1 and joins(move_to(later, at), earlier, over))
+    }
   }
 }
 
 spec fn loops_lightly(dots: [Dot], nib: Nib) -> Bool {
   every at in 1..dots.size {
-    every over in 1..at { not is_blot(dots, at, dots, over, nib) }
+    every over in 1..at {
+      not is_blot(move_to(dots, at), move_to(dots, over), nib)
+        or (over == at - 1 and move_to(dots, at).carries_on(move_to(dots, over)))
+    }
   }
+}
+
+// Whether `over` is the line's first or last move, and `top` carries on from that end of the line.
+fn joins(top: Move, line: [Dot], over: Int) -> Bool {
+  require 1 <= over < line.size
+
+  under = move_to(line, over)
+  (over == line.size - 1 and top.carries_on(under))
+    or (over == 1 and top.carries_on(under.reversed()))
+}
+
+// Whether a line sets off thickly from a dot where two others already have thick ends.
+fn forks(dots: [Dot], strokes: [Stroke], earlier: [Flourish], nib: Nib) -> Bool {
+  if dots.size < 2 or not nib.is_thick(move_to(dots, 1)) { return false }
+  written = strokes.count(it => ends_thickly_at(it.dots, dots[0], nib))
+  added = earlier.count(it => ends_thickly_at(it.dots, dots[0], nib))
+  written + added > 1
+}
+
+fn ends_thickly_at(line: [Dot], dot: Dot, nib: Nib) -> Bool {
+  if line.size < 2 { return false }
+  (first, last) = (move_to(line, 1), move_to(line, line.size - 1))
+  (first.from == dot and nib.is_thick(first)) or (last.to == dot and nib.is_thick(last))
 }
 
 pub fn Signature.new(nib: Nib, take strokes: List<Stroke>, take bodies: List<Body>) -> Signature {
@@ -154,6 +186,7 @@ pub fn Signature.objection_to(self, dots: [Dot]) -> Objection? {
   spec is_light = loops_lightly(dots, @nib)
     and (every stroke in @strokes { crosses_lightly(dots, stroke.dots, @nib) })
     and (every other in @flourishes { crosses_lightly(dots, other.dots, @nib) })
+    and not forks(dots, @strokes, @flourishes, @nib)
   claim (result == :enters_the_letters) == not keeps_out(dots, @bodies, @nib)
   claim (result is none) == (keeps_out(dots, @bodies, @nib) and is_light)
   claim result != :out_of_turn
@@ -162,6 +195,7 @@ pub fn Signature.objection_to(self, dots: [Dot]) -> Objection? {
   is_blotted = blots_itself(dots, @nib)
     or @strokes.any(stroke => blots(dots, stroke.dots, @nib))
     or @flourishes.any(other => blots(dots, other.dots, @nib))
+    or forks(dots, @strokes, @flourishes, @nib)
   if is_blotted { :thick_crosses_thick } else { none }
 }
 
@@ -179,7 +213,14 @@ fn blots(later: [Dot], earlier: [Dot], nib: Nib) -> Bool {
   claim result == not crosses_lightly(later, earlier, nib)
 
   for at in 1..later.size {
-    if move_blots(later, at, earlier, earlier.size, nib) { return true }
+    top = move_to(later, at)
+    if not nib.is_thick(top) { continue }
+    for over in 1..earlier.size {
+      under = move_to(earlier, over)
+      if top.meets(under) and nib.is_thick(under) and not (at == 1 and joins(top, earlier, over)) {
+        return true
+      }
+    }
   }
 
   false
@@ -189,22 +230,16 @@ fn blots_itself(dots: [Dot], nib: Nib) -> Bool {
   claim result == not loops_lightly(dots, nib)
 
   for at in 1..dots.size {
-    if move_blots(dots, at, dots, at, nib) { return true }
-  }
-
-  false
-}
-
-// Whether one move is thick and crosses a thick part of the first `count` dots of `earlier`.
-fn move_blots(later: [Dot], at: Int, earlier: [Dot], count: Int, nib: Nib) -> Bool {
-  require 1 <= at < later.size, count <= earlier.size
-  claim result == not (every over in 1..count { not is_blot(later, at, earlier, over, nib) })
-
-  top = move_to(later, at)
-  if not nib.is_thick(top) { return false }
-  for over in 1..count {
-    under = move_to(earlier, over)
-    if top.crosses(under) and nib.is_thick(under) { return true }
+    top = move_to(dots, at)
+    if not nib.is_thick(top) { continue }
+    for over in 1..at {
+      under = move_to(dots, over)
+      if top.meets(under)
+          and nib.is_thick(under)
+          and not (over == at - 1 and top.carries_on(under)) {
+        return true
+      }
+    }
   }
 
   false

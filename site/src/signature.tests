@@ -41,6 +41,45 @@ test "a thick flourish may carry on from the end of a thick stroke" {
   expect descender().objection_to(line([(1000, 2000), (1000, 2500), (1500, 3000)])) is none
 }
 
+// A thick stroke with a dot in its middle, and no letters to keep out of.
+fn pole() -> Signature {
+  Signature(Nib { across: 57, up: 40 }, [Stroke { dots: line([(0, -300), (0, 0), (0, 300)]) }], [])
+}
+
+test "a thick flourish may carry on from either end of a stroke, but not from its middle" {
+  expect pole().objection_to(line([(0, 300), (300, 600)])) is none
+  expect pole().objection_to(line([(0, -300), (-300, -600)])) is none
+  expect pole().objection_to(line([(0, 0), (300, 300)])) == :thick_crosses_thick
+  expect pole().objection_to(line([(0, 0), (-300, -300)])) == :thick_crosses_thick
+}
+
+test "going back over a stroke isn't carrying on from it, and nor is passing by its end" {
+  expect pole().objection_to(line([(0, 300), (0, 100)])) == :thick_crosses_thick
+  expect pole().objection_to(line([(-57, 340), (0, 300), (300, 600)])) == :thick_crosses_thick
+}
+
+test "a flourish can't set off thickly from the middle of its own thick line" {
+  looped = line([(900, 0), (900, 300), (900, 600), (843, 340), (900, 300), (1200, 600)])
+  expect pole().objection_to(looped[..5]) is none
+  expect pole().objection_to(looped) == :thick_crosses_thick
+}
+
+test "an end can be carried on only once, so that flourishes can't make a cross there" {
+  var signature = pole()
+  expect signature.add(flourish_through([(0, 300), (300, 600)])) is none
+  expect signature.add(flourish_through([(0, 300), (-300, 0)])) == :thick_crosses_thick
+  expect signature.add(flourish_through([(0, 300), (-57, 340)])) is none
+}
+
+test "a flourish that stands apart can be carried on once from each end" {
+  var signature = pole()
+  expect signature.add(flourish_through([(900, 0), (900, 300), (900, 600)])) is none
+  for y in [0, 600] {
+    expect signature.add(flourish_through([(900, y), (1200, y)])) is none
+    expect signature.add(flourish_through([(900, y), (600, y)])) == :thick_crosses_thick
+  }
+}
+
 test "not even a hairline may enter the letters" {
   expect descender().objection_to(line([(2000, 900), (2400, 500)])) == :enters_the_letters
 }
