@@ -19,10 +19,37 @@ pub fn Nib.is_thick(self, move: Move) -> Bool {
   4 * @drag(move) * @drag(move) > (@across * @across + @up * @up) * (dx * dx + dy * dy)
 }
 
+// Any move goes some way `along` the nib's edge and some way `square` to it, counted in `parts` of
+// the nib's reach. The tangent of its angle to the edge is square / along, and that of 30° is
+// 1 / √3. So whatever the nib, a line is thick exactly when it's more than 30° from the edge.
+pub proof fn thick_begins_at_30_degrees(nib: Nib, move: Move, along: Int, square: Int, parts: Int) {
+  require nib.across > 0 or nib.up > 0, parts > 0
+  require parts * (move.to.x - move.from.x) == along * nib.across + square * nib.up
+  require parts * (move.to.y - move.from.y) == square * nib.across - along * nib.up
+  claim nib.is_thick(move) == (3 * square * square > along * along)
+
+  spec dx = move.to.x - move.from.x
+  spec dy = move.to.y - move.from.y
+  spec reach = nib.across * nib.across + nib.up * nib.up
+  prove parts * nib.drag(move) == square * reach
+  prove parts * parts * (dx * dx + dy * dy) == (along * along + square * square) * reach
+  spec excess = 4 * nib.drag(move) * nib.drag(move) - reach * (dx * dx + dy * dy)
+  prove parts * parts * excess == reach * reach * (3 * square * square - along * along)
+  have_one_sign(excess, 3 * square * square - along * along, parts, reach)
+}
+
+proof fn have_one_sign(a: Int, b: Int, m: Int, n: Int) {
+  require m > 0, n > 0, m * m * a == n * n * b
+  claim (a > 0) == (b > 0)
+}
+
 // Whatever the nib, a line that's square to its edge is thick, and one along its edge is thin.
 pub proof fn thick_is_across_the_edge(nib: Nib, square: Move, along: Move) {
   require nib.across > 0 or nib.up > 0
   require square.to.x - square.from.x == nib.up, square.to.y - square.from.y == nib.across
   require along.to.x - along.from.x == nib.across, along.to.y - along.from.y == -nib.up
   claim nib.is_thick(square) and not nib.is_thick(along)
+
+  thick_begins_at_30_degrees(nib, square, 0, 1, 1)
+  thick_begins_at_30_degrees(nib, along, 1, 0, 1)
 }
