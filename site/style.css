@@ -41,10 +41,10 @@ h1 em { color: var(--gold) }
   color: var(--letters);
 }
 
-/* A nib moving edgewise still leaves a hairline, which the outline's own stroke draws. */
-.ink { fill: currentColor; stroke: currentColor; stroke-width: 1.3; stroke-linejoin: round }
+/* A nib moving edgewise still leaves a hairline, which is the stroke. ink.stet sets its width. */
+.ink { fill: currentColor; stroke: currentColor }
 .flourishes { color: var(--flourishes) }
-.quill { fill: #d9b45c; stroke: #6b5220 }
+.quill { fill: #d9b45c; stroke: #6b5220; stroke-width: 1.3; stroke-linejoin: round }
 .quill .holder { fill: #2b2320; stroke: none }
 .quill .slit { fill: none; stroke-width: 1.6 }
 

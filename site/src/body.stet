@@ -1,5 +1,5 @@
 import ./dots { Coordinate, Dot, Move }
-import ./nib { Nib }
+import ./nib { Nib, outline_width }
 
 // How far a line of writing drops for each thousand that it goes to the right.
 pub type Slope = Int where -1000 <= it <= 1000
@@ -17,12 +17,12 @@ pub data Body {
 // How far down a dot is once the slope has been taken out, in thousandths.
 fn Body.depth(self, dot: Dot) -> Int { 1000 * dot.y - @slope * dot.x }
 
-// Ink is drawn with a fine outline, which spreads it by a little less than this.
-const spread = 8
+// Ink spreads beyond the nib by half of its outline, and by a rounding.
+const spread = outline_width / 2 + 2
 
 // Whether all the ink of a move stays to one side of the body, out to the nib's two corners.
 pub fn Body.is_clear_of(self, move: Move, nib: Nib) -> Bool {
-  corner = (1000 * nib.up + @slope * nib.across).abs() + 1000 * spread
+  corner = (1000 * nib.up + @slope * nib.across).abs() + (1000 + @slope.abs()) * spread
 
   max(move.from.x, move.to.x) + nib.across + spread < @left
     or min(move.from.x, move.to.x) - nib.across - spread > @right
@@ -31,7 +31,7 @@ pub fn Body.is_clear_of(self, move: Move, nib: Nib) -> Bool {
 }
 
 // Whether the body holds the point (x / parts, y / parts), which needn't be a dot.
-spec fn holds(body: Body, x: Int, y: Int, parts: Int) -> Bool {
+pub spec fn holds(body: Body, x: Int, y: Int, parts: Int) -> Bool {
   parts * body.left <= x <= parts * body.right
     and parts * 1000 * body.top <= 1000 * y - body.slope * x <= parts * 1000 * body.baseline
 }

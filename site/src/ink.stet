@@ -18,13 +18,18 @@ pub view Ink(signature: Signature, rank: Rank, drawn: F64 = 1.0) {
   </g>
   <g class="ink">
     for i, stroke in signature.strokes key i {
-      <path class="stroke" d={outline.of_stroke(stroke.dots, signature.nib)}/>
+      <Shape class="stroke" d={outline.of_stroke(stroke.dots, signature.nib)}/>
     }
   </g>
 }
 
+// The outline is set here, where the style sheet can't widen it beyond the room that's left for it.
+pub view Shape(...path) {
+  <path style.stroke-width={outline.width} style.stroke-linejoin="round" .../>
+}
+
 view FlourishInk(flourish: Flourish, nib: Nib, count: Size) {
-  <path class="flourish" d={outline.of_flourish(flourish, nib, count)}/>
+  <Shape class="flourish" d={outline.of_flourish(flourish, nib, count)}/>
   if 0 < count < flourish.dots.size {
     tip = vector.of_dot(flourish.dots[count - 1])
     <g class="quill" transform="translate({tip.x} {tip.y}) rotate(-35)">

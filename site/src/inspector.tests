@@ -51,3 +51,17 @@ pub fn trespasses_on(corners: [Vector], signature: Signature) -> Int {
   edges = pieces_of(corners + [corners[0]])
   ink.count(place => edges.all(edge => (edge.to - edge.from).cross(place - edge.from) > 0.0))
 }
+
+// The corners of each closed shape in the data of an SVG path.
+pub fn shapes_in(path: Str) -> List<List<Vector>> {
+  shapes = path.split('Z').list().filter(shape => not shape.is_blank())
+  shapes.map(shape => shape.replace("M", "").words().list().map(pair => {
+    [x, y] = pair.split(',').list().filter_map(it => it.to_float()) else panic("bad corner: {pair}")
+    at(x, y)
+  }))
+}
+
+// The values that an attribute has in some SVG, in order.
+pub fn attributes_in(svg: Str, name: Str) -> List<Text> {
+  svg.replace("'", "\"").split_text(" {name}=\"").list()[1..].map(rest => copy rest.cut('"').0)
+}

@@ -1,10 +1,34 @@
-import ./dots { Move }
+import ./dots { Dot, Move }
 
 pub type Reach = Int where 0 <= it <= 200
 
 // A flat nib, held at a steady slant. Its right corner is `across` to the right of its middle and
 // `up` above it, in the units of a Dot, and its left corner is opposite.
 pub data Nib { across: Reach, up: Reach }
+
+// A nib moving edgewise still leaves a hairline, so all ink has an outline that's this wide, in the
+// units of a Dot. The page, the downloads and the proof about the body all take it from here.
+pub const outline_width = 13
+
+// How far it is from the nib's middle toward its right corner, in thousandths of the way.
+pub const whole_nib = 1000
+pub type Share = Int where -whole_nib <= it <= whole_nib
+
+// A corner of a shape that's drawn, in the units of a Dot.
+pub data Spot { x: Int, y: Int }
+
+// A place on the nib's edge while its middle is at a dot. It's rounded to the nearest unit.
+pub fn Nib.spot_at(self, dot: Dot, share: Share) -> Spot {
+  claim (whole_nib * (result.x - dot.x) - share * @across).abs() <= whole_nib / 2
+  claim (whole_nib * (dot.y - result.y) - share * @up).abs() <= whole_nib / 2
+
+  Spot { x: dot.x + share_of(@across, share), y: dot.y - share_of(@up, share) }
+}
+
+fn share_of(reach: Reach, share: Share) -> Int {
+  length = (reach * share.abs() + whole_nib / 2) / whole_nib
+  if share < 0 { -length } else { length }
+}
 
 // Says how much of the nib's edge a move drags across the paper, and which face of it leads. The
 // line's breadth is twice this, over the move's length.

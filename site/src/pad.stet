@@ -1,7 +1,7 @@
 // The paper that's written on.
 import ./desk
 import ./framing
-import ./ink { Ink }
+import ./ink { Ink, Shape }
 import ./outline
 import ./pen { pad_height, pad_width }
 import ./specimen
@@ -34,7 +34,7 @@ pub view Pad() {
         if desk.shows_working { <Markings/> }
       </g>
       if desk.trail is some(trail) {
-        <path class="ink wet" d={outline.of_stroke(trail.stroke().dots, desk.work.nib)}/>
+        <Shape class="ink wet" d={outline.of_stroke(trail.stroke().dots, desk.work.nib)}/>
       }
     </svg>
     if desk.shows_working and not desk.is_blank { <Legend/> }

@@ -17,7 +17,7 @@ pub fn svg(signature: Signature, rank: Rank, inkwell: Inkwell) -> Text {
     signature.flourishes_at(rank).map(it => outline.of_flourish(it, signature.nib, it.dots.size))
   strokes = signature.strokes.map(it => outline.of_stroke(it.dots, signature.nib))
   picture: Html = """
-    <svg xmlns="http://www.w3.org/2000/svg" viewBox="{view_box}" stroke-width="1.3" stroke-linejoin="round">
+    <svg xmlns="http://www.w3.org/2000/svg" viewBox="{view_box}" stroke-width="{outline.width}" stroke-linejoin="round">
     {layer(flourishes, inkwell.flourishes)}
     {layer(strokes, inkwell.letters)}
     </svg>

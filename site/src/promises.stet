@@ -1,7 +1,29 @@
 // What the Signature's checks are for, said of points on the paper. These claims don't mention the
 // checks, so a slip in one of those can't hide in both. None of this file ever runs.
+import ./body { holds }
 import ./dots { Dot, coincide, move_to, no_meeting_is_missed, only_the_joint_is_shared }
 import ./signature { Signature }
+import ./specks { Speck, no_drawn_ink_gets_in }
+
+// No point of a flourish, as it's drawn, lies in the body of any line of writing.
+pub proof fn flourishes_are_drawn_outside_the_letters(
+  signature: Signature,
+  index: Int,
+  at: Int,
+  speck: Speck,
+) {
+  require 0 <= index < signature.flourishes.size, 1 <= at < signature.flourishes[index].dots.size
+
+  spec move = move_to(signature.flourishes[index].dots, at)
+
+  require speck.is_ink_of(move, signature.nib)
+
+  claim every body in signature.bodies { not holds(body, speck.x(), speck.y(), speck.parts()) }
+
+  prove every body in signature.bodies { not holds(body, speck.x(), speck.y(), speck.parts()) } by {
+    no_drawn_ink_gets_in(body, move, signature.nib, speck)
+  }
+}
 
 // If a flourish and an earlier line are both thick at a point that they share, the flourish starts
 // there, and the line starts or stops there.

@@ -1,5 +1,6 @@
 import test_tabs { css }
 import ./helpers { open_desk, shapes, sign }
+import ./inspector { attributes_in }
 
 with test_tabs
 
@@ -42,11 +43,24 @@ test "a download has the ink that the sheet shows at that rank, in the chosen co
   expect file.name == "signature-{rank}.svg"
 
   svg = file.text().replace("'", "\"")
-  paths = svg.split_text(" d=\"").list()[1..].map(rest => copy rest.cut('"').0)
+  paths = attributes_in(svg, "d")
   expect paths == shapes(tab, ".as-{rank} .flourish") + shapes(tab, ".as-{rank} .stroke")
   expect svg.starts_with("<svg xmlns=\"http://www.w3.org/2000/svg\"")
-  expect svg.split_text(" fill=\"").list()[1..].map(rest => copy rest.cut('"').0)
-    == ["#a87b1c", "#1b2f6b"]
+  expect attributes_in(svg, "fill") == ["#a87b1c", "#1b2f6b"]
+}
+
+test "the pad, the sheet and a download all give the ink the same fine outline" {
+  tab = open_desk()
+  tab.click("Amelia")
+  sign(tab)
+  tab.click("Download")
+  expect attributes_in(tab.downloads()[0].text(), "stroke-width") == ["1.3"]
+  for place in [".camera", ".as-clerk"] {
+    for shape in [".flourish", ".stroke:first-of-type"] {
+      style = tab.attribute(css("{place} {shape}"), "style") else ""
+      expect style.contains("stroke-width: 1.3;") and style.contains("stroke-linejoin: round")
+    }
+  }
 }
 
 test "a name can be signed after its nib is changed" {
