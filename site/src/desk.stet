@@ -2,7 +2,6 @@
 import storage
 import extra/undo { History }
 import widgets/toasts
-import ./baseline
 import ./keepsake { Keepsake }
 import ./pen { Trail }
 import ./picture
@@ -73,13 +72,11 @@ pub fn borrow(sample: Sample) { write(sample.strokes()) }
 
 pub fn start_over() { write([]) }
 
-fn write(strokes: [Stroke]) {
-  change_to(Signature(@work.nib, strokes, baseline.bodies_of(strokes)))
-}
+fn write(strokes: [Stroke]) { change_to(Signature(@work.nib, strokes)) }
 
 // Another nib would alter the handwriting, and change which of the flourishes' lines are thick.
 pub fn change_nib(cut: Cut) {
-  if not @is_signed { change_to(Signature(cut.nib(), @work.strokes, @work.bodies)) }
+  if not @is_signed { change_to(Signature(cut.nib(), @work.strokes)) }
 }
 
 pub fn dip_into(chosen: Inkwell) {

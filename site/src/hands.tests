@@ -1,12 +1,11 @@
 // Handwriting for the tests, in several shapes and sizes.
-import ./baseline
 import ./pen
 import ./samples { Sample }
 import ./signature { Signature, Stroke }
 import ./vector { Vector, at }
 
 pub fn signature_of(strokes: [Stroke], breadth: Int = 14, degrees: Int = 35) -> Signature {
-  Signature(pen.cut_nib(breadth, degrees), strokes, baseline.bodies_of(strokes))
+  Signature(pen.cut_nib(breadth, degrees), strokes)
 }
 
 pub fn moved(strokes: [Stroke], change: fn(Vector) -> Vector) -> List<Stroke> {

@@ -2,8 +2,7 @@
 // flourish has to pass the rules again on its way back in.
 import json { Json }
 import ./baseline
-import ./ranks { Rank }
-import ./signature { Flourish, Signature, Stroke }
+import ./signature { Flourish, Signature, Stroke, accepts_the_next, is_begun_as }
 import ./stationery { Cut, Inkwell }
 
 pub data Keepsake {
@@ -16,16 +15,50 @@ pub data Keepsake {
 pub Keepsake is Json
 
 pub fn of(signature: Signature, inkwell: Inkwell) -> Keepsake {
+  claim result.strokes == signature.strokes and result.flourishes == signature.flourishes
+
   cut = stationery.cut_of(signature.nib)
   Keepsake { cut, inkwell, strokes: signature.strokes, flourishes: signature.flourishes }
 }
 
+// Whether this is the keepsake of a name that a pen wrote, with one of the page's nibs.
+spec fn Keepsake.is_of(self, original: Signature) -> Bool {
+  @cut.nib() == original.nib
+    and @strokes == original.strokes
+    and @flourishes == original.flourishes
+    and original.bodies == baseline.bodies_of(@strokes)
+    and not @strokes.is_empty()
+    and (every stroke in @strokes { stroke.dots.size > 1 })
+}
+
 pub fn Keepsake.signature(self) -> Signature {
+  // A signature comes back just as it was kept, and nothing comes back that wasn't kept.
+  claim every original: Signature {
+    if @is_of(original) { result == original }
+  }
+
+  claim every stroke in result.strokes { @strokes.has(stroke) }
+  claim every flourish in result.flourishes { @flourishes.has(flourish) }
+
   strokes = @strokes.filter(stroke => stroke.dots.size > 1)
-  var restored = Signature(@cut.nib(), strokes, baseline.bodies_of(strokes))
+  var restored = Signature(@cut.nib(), strokes)
   if strokes.is_empty() { return restored }
-  for rank in Rank.all[1..] {
-    for flourish in @flourishes.filter(it => it.rank == rank) { _ = restored.add(flourish) }
+  spec unsigned = restored
+  for i, flourish in @flourishes {
+    invariant restored.strokes == strokes and restored.nib == unsigned.nib
+    invariant restored.bodies == unsigned.bodies
+    invariant every kept in restored.flourishes { @flourishes.has(kept) }
+    invariant every original: Signature {
+      if @is_of(original) { is_begun_as(restored, original, i) }
+    }
+
+    prove every original: Signature {
+      if @is_of(original) { restored.accepts(flourish) }
+    } by {
+      if @is_of(original) { accepts_the_next(restored, original, i) }
+    }
+
+    _ = restored.add(flourish)
   }
 
   restored

@@ -1,5 +1,6 @@
 // The brief's rules. Other files can't write a Signature's fields, and `add` is the only way to
 // give it a flourish, so whatever proposes them needs no trust.
+import ./baseline
 import ./body { Body }
 import ./dots { Dot, Move, move_to }
 import ./nib { Nib }
@@ -26,6 +27,10 @@ pub type Signature {
   pub readonly bodies: List<Body>,
   pub readonly flourishes: List<Flourish>,
 }
+  // The handwriting is never altered, and so nor are the bodies that were found in it.
+  claim every method {
+    @strokes == old @strokes and @nib == old @nib and @bodies == old @bodies
+  }
   // The name as written has no flourishes, and the signings follow in order of rank.
   claim every flourish in @flourishes { flourish.rank != :plain }
   claim every later in 0..@flourishes.size {
@@ -104,10 +109,12 @@ fn ends_thickly_at(line: [Dot], dot: Dot, nib: Nib) -> Bool {
   (first.from == dot and nib.is_thick(first)) or (last.to == dot and nib.is_thick(last))
 }
 
-pub fn Signature.new(nib: Nib, take strokes: List<Stroke>, take bodies: List<Body>) -> Signature {
-  claim result.nib == nib and result.strokes == strokes and result.bodies == bodies
-  claim result.flourishes.is_empty()
+// The bodies are found here, so that no caller can hand in those of some other handwriting.
+pub fn Signature.new(nib: Nib, take strokes: List<Stroke>) -> Signature {
+  claim result.nib == nib and result.strokes == strokes and result.flourishes.is_empty()
+  claim result.bodies == baseline.bodies_of(strokes)
 
+  bodies = baseline.bodies_of(strokes)
   Signature { nib, strokes, bodies, flourishes: [] }
 }
 
@@ -154,8 +161,7 @@ pub fn Signature.add(edit self, flourish: Flourish) -> Objection? {
   spec is_in_turn = flourish.rank != :plain and Int(flourish.rank) >= Int((old self).rank())
   claim result == if is_in_turn { (old self).objection_to(flourish.dots) } else { :out_of_turn }
 
-  // The handwriting is never altered, and no flourish is lost.
-  claim @strokes == old @strokes and @nib == old @nib and @bodies == old @bodies
+  // No flourish is lost.
   claim @flourishes == if result is none { old @flourishes + [flourish] } else { old @flourishes }
 
   if flourish.rank == :plain or Int(flourish.rank) < Int(@rank()) { return :out_of_turn }
@@ -164,9 +170,29 @@ pub fn Signature.add(edit self, flourish: Flourish) -> Objection? {
   objection
 }
 
+pub spec fn Signature.accepts(self, flourish: Flourish) -> Bool {
+  flourish.rank != :plain
+    and Int(flourish.rank) >= Int(@rank())
+    and @objection_to(flourish.dots) is none
+}
+
+// Whether `begun` is `whole` with just its first `count` flourishes.
+pub spec fn is_begun_as(begun: Signature, whole: Signature, count: Int) -> Bool {
+  begun.nib == whole.nib
+    and begun.strokes == whole.strokes
+    and begun.bodies == whole.bodies
+    and 0 <= count <= whole.flourishes.size
+    and begun.flourishes == whole.flourishes[..count]
+}
+
+// A signature can be built again from its own flourishes, since each is accepted in its turn.
+pub proof fn accepts_the_next(begun: Signature, whole: Signature, count: Int) {
+  require is_begun_as(begun, whole, count), count < whole.flourishes.size
+  claim begun.accepts(whole.flourishes[count])
+}
+
 // Takes off all the flourishes of the latest signing and no others, so that it can be done again.
 pub fn Signature.take_back(edit self) {
-  claim @strokes == old @strokes and @nib == old @nib and @bodies == old @bodies
   claim @flourishes.size <= old @flourishes.size
   claim every i, flourish in old @flourishes {
     if flourish.rank == (old self).rank() {

@@ -12,7 +12,8 @@ fn flourish_through(places: [(Coordinate, Coordinate)], rank: Rank = :clerk) -> 
 // One thick stroke comes down out of the letters, and ends well below them.
 fn descender() -> Signature {
   letters = Body { left: 0, right: 3000, top: 0, baseline: 600, slope: 0 }
-  Signature(slanted, [Stroke { dots: line([(1000, 0), (1000, 2000)]) }], [letters])
+  stroke = Stroke { dots: line([(1000, 0), (1000, 2000)]) }
+  Signature { nib: slanted, strokes: [stroke], bodies: [letters], flourishes: [] }
 }
 
 test "a hairline may cross a thick stroke, but a thick line may not" {
@@ -43,7 +44,8 @@ test "a thick flourish may carry on from the end of a thick stroke" {
 
 // A thick stroke with a dot in its middle, and no letters to keep out of.
 fn pole() -> Signature {
-  Signature(Nib { across: 57, up: 40 }, [Stroke { dots: line([(0, -300), (0, 0), (0, 300)]) }], [])
+  stroke = Stroke { dots: line([(0, -300), (0, 0), (0, 300)]) }
+  Signature { nib: Nib { across: 57, up: 40 }, strokes: [stroke], bodies: [], flourishes: [] }
 }
 
 test "a thick flourish may carry on from either end of a stroke, but not from its middle" {

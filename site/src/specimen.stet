@@ -1,5 +1,4 @@
 // A sample name that signs itself, to show what the page does before anything has been written.
-import ./baseline
 import ./desk
 import ./ranks { Rank }
 import ./samples { Sample }
@@ -10,12 +9,7 @@ import ./stationery { Cut }
 // Of a dozen that were tried, this made the handsomest.
 const seed = 700
 
-pub var signed = unsigned()
-
-fn unsigned() -> Signature {
-  strokes = Sample.amelia.strokes()
-  Signature(Cut {}.nib(), strokes, baseline.bodies_of(strokes))
-}
+pub var signed = Signature(Cut {}.nib(), Sample.amelia.strokes())
 
 // Signing takes a moment, so it stops as soon as someone's own pen touches the paper.
 task rise {
