@@ -2,10 +2,14 @@ import widgets/shortcuts { Command }
 import widgets/toasts
 import widgets/tooltips
 import ./desk
+import ./folio { Folio }
 import ./pad { Pad }
 import ./panel { Standing, Toolbar }
 import ./sheet { Sheet }
 import ./tools { Tools }
+
+// The only Folio is the one that was saved, so all else that happens to a name is by its methods.
+claim never uses Folio.new except [desk.reopen]
 
 type Shortcut = sign | try_another | undo | redo
 

@@ -168,3 +168,15 @@ test "a Redo is kept through a reload, and a pip is lit for each signing" {
   tab.reload()
   expect tab.texts(css(".standing h2")) == ["Notary"] and tab.count(css(".pips .reached")) == 2
 }
+
+test "two tabs each keep their own signature, and a reload has the whole of the latest" {
+  (first, second) = (open_desk(), open_desk())
+  first.click("Amelia")
+  second.click("Henry")
+  for tab in [first, second, first] { sign(tab) }
+  expect first.texts(css(".standing h2")) + second.texts(css(".standing h2")) == ["Notary", "Clerk"]
+  drawn = shapes(first, ".camera .flourish") + shapes(first, ".camera .stroke")
+  expect shapes(second, ".camera .stroke") != shapes(first, ".camera .stroke")
+  second.reload()
+  expect shapes(second, ".camera .flourish") + shapes(second, ".camera .stroke") == drawn
+}

@@ -1,22 +1,20 @@
 // What's on the desk, and everything that can be done to it.
 import storage
-import extra/undo { History }
 import widgets/toasts
+import ./folio { Folio }
 import ./keepsake { Keepsake }
 import ./pen { Trail }
 import ./picture
 import ./ranks { Rank }
 import ./samples { Sample }
 import ./scribe { Rejection }
-import ./signature { Signature, Stroke }
 import ./stationery { Cut, Inkwell }
 import ./vector { Vector }
 
 // Each tab has a desk of its own, and the one that was changed last is kept.
 live kept = storage.slot("signature", Keepsake {})
 
-pub var work = @kept.value.signature()
-pub var history = history_of(@work)
+pub var folio = reopen()
 pub var inkwell = @kept.value.inkwell
 pub var trail: Trail? = none
 
@@ -27,23 +25,13 @@ pub var shows_working = false
 // How much of the latest signing has been drawn, from 0 to 1.
 pub var drawn = 1.0
 
+pub live work = @folio.signature
 pub live rank = @work.rank()
 pub live is_blank = @work.strokes.is_empty()
 pub live is_signed = @rank != :plain
 pub live can_sign = not @is_blank and @rank != :emperor
 
-// After a reload, the signings can still be undone one by one.
-fn history_of(signature: Signature) -> History<Signature> {
-  var earlier = copy signature, steps = List<Signature>()
-  while not earlier.flourishes.is_empty() {
-    earlier.take_back()
-    steps.push(earlier)
-  }
-
-  var restored = History<Signature>.new(max_steps: 100)
-  for step in steps.reversed() { restored.record(step) }
-  restored
-}
+fn reopen() -> Folio { Folio(@kept.value) }
 
 fn keep() { @kept.set(keepsake.of(@work, @inkwell)) }
 
@@ -65,19 +53,14 @@ pub fn move_pen(pointer: Int, place: Vector) {
 }
 
 pub fn lift_pen(pointer: Int) {
-  if @trail is some(trail) and trail.pointer == pointer { write(@work.strokes + [trail.stroke()]) }
+  if @trail is some(trail) and trail.pointer == pointer { settle(@folio.write(trail.stroke())) }
 }
 
-pub fn borrow(sample: Sample) { write(sample.strokes()) }
+pub fn borrow(sample: Sample) { settle(@folio.begin_again(sample.strokes())) }
 
-pub fn start_over() { write([]) }
+pub fn start_over() { settle(@folio.begin_again([])) }
 
-fn write(strokes: [Stroke]) { change_to(Signature(@work.nib, strokes)) }
-
-// Another nib would alter the handwriting, and change which of the flourishes' lines are thick.
-pub fn change_nib(cut: Cut) {
-  if not @is_signed { change_to(Signature(cut.nib(), @work.strokes)) }
-}
+pub fn change_nib(cut: Cut) { settle(@folio.change_nib(cut.nib())) }
 
 pub fn dip_into(chosen: Inkwell) {
   @inkwell = chosen
@@ -87,26 +70,22 @@ pub fn dip_into(chosen: Inkwell) {
 pub fn show_working(is_shown: Bool) { @shows_working = is_shown }
 
 pub fn sign() {
-  if @can_sign { promote(@work) }
+  if @can_sign { show_signing(@folio.sign(new_seed())) }
 }
 
-// Signs at the same rank again, with other flourishes.
 pub fn try_another() {
-  if not @is_signed { return }
-  var humbler = copy @work
-  humbler.take_back()
-  promote(humbler)
+  if @is_signed { show_signing(@folio.try_another(new_seed())) }
 }
 
-fn promote(take signature: Signature) {
-  before = signature.rank()
-  rejected = scribe.sign(edit signature, Random.below(1_000_000_000))
-  if signature.rank() == before {
+fn new_seed() -> Int { Random.below(1_000_000_000) }
+
+fn show_signing(outcome: List<Rejection>?) {
+  rejected = outcome else {
     toasts.show("No flourish would fit that time. Please try again.", kind: :warning)
     return
   }
 
-  change_to(signature)
+  settle(true)
   @rejections = rejected
   draw_slowly()
 }
@@ -116,29 +95,17 @@ pub fn download(shown: Rank) {
   Files.download(Files.from_bytes(picture.file_name(shown), "image/svg+xml", svg))
 }
 
-pub fn undo() {
-  put_pen_away()
-  if @history.undo(edit @work) { keep() }
-}
+pub fn undo() { settle(@folio.undo()) }
 
-pub fn redo() {
-  put_pen_away()
-  if @history.redo(edit @work) { keep() }
-}
+pub fn redo() { settle(@folio.redo()) }
 
-fn change_to(take signature: Signature) {
-  put_pen_away()
-  if signature == @work { return }
-  @history.record(replace(edit @work, signature))
-  keep()
-}
-
-// Whatever is half drawn belongs to the signature that's being replaced.
-fn put_pen_away() {
+// Whatever is half drawn belongs to the signature that was there before.
+fn settle(has_changed: Bool) {
   @trail = none
   @rejections = []
   draw_slowly.stop()
   @drawn = 1.0
+  if has_changed { keep() }
 }
 
 action draw_slowly() {

@@ -65,11 +65,11 @@ pub view Toolbar() {
       }
     </div>
     <div class="row">
-      <button class="ghost small" disabled={not desk.history.can_undo()} on.click={desk.undo()}>
+      <button class="ghost small" disabled={not desk.folio.can_undo()} on.click={desk.undo()}>
         <Icon name={icons.undo_2}/>
         "Undo"
       </button>
-      <button class="ghost small" disabled={not desk.history.can_redo()} on.click={desk.redo()}>
+      <button class="ghost small" disabled={not desk.folio.can_redo()} on.click={desk.redo()}>
         <Icon name={icons.redo_2}/>
         "Redo"
       </button>

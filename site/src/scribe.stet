@@ -14,7 +14,7 @@ import ./signature { Flourish, Objection, Root, Signature }
 pub data Rejection { dots: List<Dot>, objection: Objection }
 
 // `grown` is `earlier` with nothing changed, but for some more flourishes of this rank.
-spec fn has_grown(grown: Signature, earlier: Signature, rank: Rank?) -> Bool {
+pub spec fn has_grown(grown: Signature, earlier: Signature, rank: Rank?) -> Bool {
   count = earlier.flourishes.size
   grown.strokes == earlier.strokes
     and grown.nib == earlier.nib
@@ -29,7 +29,13 @@ pub fn sign(edit signature: Signature, seed: Int) -> List<Rejection> {
   // The handwriting is never altered, and each signing keeps all the flourishes of the one before.
   claim has_grown(signature, old signature, (old signature).rank().next())
 
-  rank = signature.rank().next() else return []
+  sign_as(edit signature, signature.rank().next() else return [], seed)
+}
+
+// The rank needn't be the very next, since a saved signing may have been refused as it was read.
+pub fn sign_as(edit signature: Signature, rank: Rank, seed: Int) -> List<Rejection> {
+  claim has_grown(signature, old signature, rank)
+
   if signature.bodies.is_empty() { return [] }
 
   frame = Frame(signature)

@@ -1,0 +1,148 @@
+// The signature that's being worked on, and its earlier states. Other files can't write the field,
+// so these methods are all that can happen to it.
+import extra/undo { History }
+import ./keepsake { Keepsake }
+import ./nib { Nib }
+import ./ranks { Rank }
+import ./scribe { Rejection, has_grown }
+import ./signature { Signature, Stroke }
+
+pub type Folio { pub readonly signature: Signature, history: History<Signature> }
+  claim @history.max_steps > 0
+  // No stroke is altered or lost, and once a name is signed, its nib and strokes are fixed.
+  claim every pub method except [begin_again, undo, redo] {
+    keeps_handwriting(@signature, old @signature)
+  }
+  // No flourish is altered or lost either, unless it's to be tried again.
+  claim every pub method except [begin_again, undo, redo, try_another] {
+    keeps_flourishes(@signature, old @signature, (old @signature).rank())
+  }
+  // Whatever changes the signature, Undo brings it back exactly.
+  claim every pub method except [undo] {
+    @signature == old @signature or @undone() == old @signature
+  }
+
+spec fn keeps_handwriting(now: Signature, before: Signature) -> Bool {
+  (every i, stroke in before.strokes { now.strokes.get(i) == stroke })
+    and (before.flourishes.is_empty() or (now.strokes == before.strokes and now.nib == before.nib))
+}
+
+spec fn keeps_flourishes(now: Signature, before: Signature, up_to: Rank) -> Bool {
+  every i, flourish in before.flourishes {
+    if Int(flourish.rank) <= Int(up_to) { now.flourishes.get(i) == flourish }
+  }
+}
+
+// After a reload, the signings can still be undone one by one.
+pub fn Folio.new(kept: Keepsake) -> Folio {
+  claim result.signature == kept.signature()
+
+  signature = kept.signature()
+  var earlier = copy signature, steps = List<Signature>()
+  while not earlier.flourishes.is_empty() {
+    earlier.take_back()
+    steps.push(earlier)
+  }
+
+  var history = History<Signature>.new(max_steps: 100)
+  for step in steps.reversed() { history.record(step) }
+  Folio { signature, history }
+}
+
+// Each of the changes below says whether it made any difference.
+
+pub fn Folio.begin_again(edit self, take strokes: List<Stroke>) -> Bool {
+  claim @signature.strokes == strokes and @signature.flourishes.is_empty()
+  claim @signature.nib == old @signature.nib
+
+  @change_to(Signature(@signature.nib, strokes))
+}
+
+pub fn Folio.write(edit self, stroke: Stroke) -> Bool {
+  claim @signature.nib == old @signature.nib
+  claim if (old @signature).rank() == :plain {
+    @signature.strokes == old @signature.strokes + [stroke]
+  }
+
+  @signature.rank() == :plain and @begin_again(@signature.strokes + [stroke])
+}
+
+// Another nib would alter a signed name, and change which of its flourishes' lines are thick.
+pub fn Folio.change_nib(edit self, nib: Nib) -> Bool {
+  claim @signature.strokes == old @signature.strokes
+  claim if (old @signature).rank() == :plain { @signature.nib == nib }
+
+  @signature.rank() == :plain and @change_to(Signature(nib, @signature.strokes))
+}
+
+// Returns the drafts that were rejected, or none if nothing could be added.
+pub fn Folio.sign(edit self, seed: Int) -> List<Rejection>? {
+  claim has_grown(@signature, old @signature, (old @signature).rank().next())
+  claim if result is none {
+    @signature == old @signature
+  } else {
+    @signature.rank() == (old @signature).rank().next()
+  }
+
+  @promote(@signature, try @signature.rank().next(), seed)
+}
+
+// Signs at the same rank again. All that can change is the flourishes of that rank.
+pub fn Folio.try_another(edit self, seed: Int) -> List<Rejection>? {
+  spec latest = (old @signature).rank()
+  claim @signature.rank() == latest
+  claim every i, flourish in old @signature.flourishes {
+    if flourish.rank != latest { @signature.flourishes.get(i) == flourish }
+  }
+
+  claim every i, flourish in @signature.flourishes {
+    if flourish.rank != latest { (old @signature).flourishes.get(i) == flourish }
+  }
+
+  claim if result is none { @signature == old @signature }
+
+  rank = @signature.rank()
+  if rank == :plain { return none }
+  var humbler = copy @signature
+  humbler.take_back()
+  @promote(humbler, rank, seed)
+}
+
+fn Folio.promote(edit self, take signature: Signature, rank: Rank, seed: Int) -> List<Rejection>? {
+  require Int(rank) > Int(signature.rank())
+
+  rejected = scribe.sign_as(edit signature, rank, seed)
+  if signature.rank() != rank { return none }
+  _ = @change_to(signature)
+  rejected
+}
+
+fn Folio.change_to(edit self, take signature: Signature) -> Bool {
+  if signature == @signature { return false }
+  @history.record(replace(edit @signature, signature))
+  true
+}
+
+pub fn Folio.can_undo(self) -> Bool { @history.can_undo() }
+pub fn Folio.can_redo(self) -> Bool { @history.can_redo() }
+
+pub fn Folio.undo(edit self) -> Bool {
+  claim if result { @redone() == old @signature } else { @signature == old @signature }
+
+  @history.undo(edit @signature)
+}
+
+pub fn Folio.redo(edit self) -> Bool { @history.redo(edit @signature) }
+
+// What Undo and Redo would bring back. These are only for the claims.
+fn Folio.undone(self) -> Signature {
+  var history = copy @history, signature = copy @signature
+  history.undo(edit signature)
+  signature
+}
+
+fn Folio.redone(self) -> Signature {
+  var history = copy @history, signature = copy @signature
+  history.redo(edit signature)
+  signature
+}
