@@ -1,5 +1,5 @@
 import test_tabs { css, open_tab, role }
-import ./helpers { point, shape, write }
+import ./helpers { point, shape, shapes, write }
 
 with test_tabs
 
@@ -54,6 +54,23 @@ test "a second finger leaves no mark, and doesn't end the first one's stroke" {
   tab.finger_move(pad, 300.0, 400.0)
   tab.finger_up()
   expect extent(shape(tab, ".camera .stroke")) == [294.0, 196.0, 306.0, 404.0]
+}
+
+test "a stroke that the browser cancels is kept as far as it got, and the next one can begin" {
+  tab = open_tab("/")
+  pad = role(:img, "Writing pad")
+  tab.finger_down(pad, 300.0, 200.0)
+  tab.finger_move(pad, 300.0, 400.0)
+  wet = shape(tab, ".pad .wet")
+  tab.cancel_touch()
+  expect tab.count(css(".pad .wet")) == 0 and shape(tab, ".camera .stroke") == wet
+
+  tab.finger_down(pad, 500.0, 200.0, finger: 2)
+  tab.finger_move(pad, 500.0, 400.0, finger: 2)
+  tab.finger_up(finger: 2)
+  tab.reload()
+  [first, second] = shapes(tab, ".camera .stroke") else panic("two strokes were written")
+  expect first == wet and extent(second) == [494.0, 196.0, 506.0, 404.0]
 }
 
 test "an emperor's flourishes all stay on the pad" {

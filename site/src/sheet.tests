@@ -31,3 +31,26 @@ test "each entry shows just what was on the pad at that rank" {
 
   expect tab.count(css(".vacancy")) == 5
 }
+
+test "on paper there's only the sheet, with the ranks that were signed and no controls" {
+  tab = open_desk()
+  tab.click("Henry")
+  tab.click("Sign as a Clerk")
+  wait(3s)
+  clerk = shapes(tab, ".camera .flourish")
+
+  // The pen has hardly begun the notary's flourishes, but they're printed whole.
+  tab.click("Sign as a Notary")
+  tab.click("Print the sheet")
+  tab.set_printing(true)
+  expect tab.texts(css("h1, h2, h3, p"))
+    == ["From Clerk to Emperor", "As written", "Clerk", "Notary"]
+  expect tab.texts(css("button")).is_empty() and not tab.is_visible(css(".pad"))
+  expect tab.is_visible(css(".as-notary > svg")) and not tab.overflows_horizontally(css("html"))
+  printed = shapes(tab, ".as-notary .flourish")
+
+  tab.set_printing(false)
+  wait(3s)
+  expect printed == shapes(tab, ".camera .flourish") and printed[..clerk.size] == clerk
+  expect tab.is_visible(css(".pad")) and tab.is_visible("Download Clerk")
+}
