@@ -90,7 +90,6 @@ pub proof fn only_the_joint_is_shared(a: Move, before: Move, along: Int, across:
   spec y = a.to.y - a.from.y
   spec last_x = before.to.x - before.from.x
   spec last_y = before.to.y - before.from.y
-  prove along * x == -back * last_x and along * y == -back * last_y
   goes_nowhere(x, y, last_x, last_y, along, back)
 }
 
@@ -99,6 +98,7 @@ proof fn goes_nowhere(x: Int, y: Int, last_x: Int, last_y: Int, on: Int, back: I
   require last_x * y - last_y * x != 0 or x * last_x + y * last_y > 0
   claim on == 0 and back == 0
 
+  // To get there the move would have to lie along the last one, and to point back the way it came.
   prove on * (last_x * y - last_y * x) == 0
   prove on * (x * last_x + y * last_y) == -back * (last_x * last_x + last_y * last_y)
 }

@@ -43,10 +43,7 @@ pub fn Keepsake.signature(self) -> Signature {
   strokes = @strokes.filter(stroke => stroke.dots.size > 1)
   var restored = Signature(@cut.nib(), strokes)
   if strokes.is_empty() { return restored }
-  spec unsigned = restored
   for i, flourish in @flourishes {
-    invariant restored.strokes == strokes and restored.nib == unsigned.nib
-    invariant restored.bodies == unsigned.bodies
     invariant every kept in restored.flourishes { @flourishes.has(kept) }
     invariant every original: Signature {
       if @is_of(original) { is_begun_as(restored, original, i) }

@@ -55,10 +55,11 @@ pub proof fn thick_begins_at_30_degrees(nib: Nib, move: Move, along: Int, square
   spec dx = move.to.x - move.from.x
   spec dy = move.to.y - move.from.y
   spec reach = nib.across * nib.across + nib.up * nib.up
+
+  // The drag comes from the square part alone, and the move's length from both.
   prove parts * nib.drag(move) == square * reach
   prove parts * parts * (dx * dx + dy * dy) == (along * along + square * square) * reach
   spec excess = 4 * nib.drag(move) * nib.drag(move) - reach * (dx * dx + dy * dy)
-  prove parts * parts * excess == reach * reach * (3 * square * square - along * along)
   have_one_sign(excess, 3 * square * square - along * along, parts, reach)
 }
 

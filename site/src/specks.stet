@@ -78,6 +78,7 @@ proof fn keeps_behind(edge: Edge, move: Move, nib: Nib, speck: Speck) {
     edge.x * speck.x() + edge.y * speck.y() < speck.parts() * edge.limit
   }
 
+  // Each of the three corners is behind, and so any mix of them is.
   if has_room {
     corner_keeps_behind(edge, move, nib, speck.a)
     corner_keeps_behind(edge, move, nib, speck.b)
@@ -90,6 +91,7 @@ proof fn corner_keeps_behind(edge: Edge, move: Move, nib: Nib, spot: Spot) {
   require edge.has_room(move.from, nib), edge.has_room(move.to, nib), is_drawn_for(spot, move, nib)
   claim edge.has_room_to_outline(spot)
 
+  // The corner may belong to either end of the move.
   prove every share: Share {
     edge.has_room_to_outline(nib.spot_at(move.from, share))
       and edge.has_room_to_outline(nib.spot_at(move.to, share))
