@@ -15,7 +15,7 @@ const least_travel = 100.0
 // A pen that turns back by no more points than this is only trembling.
 const tremor = 4.0
 
-// A row is in the body if it has this share of the busiest row's crossings.
+// A row is in the body if it has this share of the busiest rows' crossings.
 const busy_share = 0.42
 
 // The last few dots of a stroke are its tail, which may stick out beyond the body.

@@ -139,3 +139,7 @@ test "joined-up writing is found at any size and on any slope" {
   [body] = bodies_of(strokes) else panic("it's one line")
   expect fits(body, 360.0, 64.0 * scale, slope)
 }
+
+test "the arm of a capital isn't a line of its own" {
+  expect bodies_of(each(plain, tall).print(each("Karen", "Yvonne")).strokes).size == 1
+}
