@@ -21,6 +21,13 @@ pub fn uphill() -> List<Stroke> {
   moved(Sample.amelia.strokes(), place => at(place.x, place.y - 0.15 * (place.x - 500.0)))
 }
 
+// A smaller hand, turned clockwise about the middle of the pad.
+pub fn tilted(sample: Sample, degrees: Int) -> List<Stroke> {
+  middle = at(500.0, 330.0)
+  angle = F64(degrees).to_radians()
+  moved(sample.strokes(), place => middle + ((place - middle) * 0.7).turned(angle))
+}
+
 // The baselines are at 240 and 440.
 pub fn two_lines() -> List<Stroke> {
   moved(Sample.henry.strokes(), place => place - at(0.0, 120.0))

@@ -79,6 +79,11 @@ test "the rules hold for the narrowest and the broadest nib, at either extreme o
   _ = crowned(hands.signature_of(Sample.henry.strokes(), breadth: breadth, degrees: degrees), 5)
 }
 
+test "a name that runs downhill rises to emperor with the steepest nib" {
+  set_time_limit(120s)
+  _ = crowned(hands.signature_of(hands.tilted(:amelia, 21), degrees: 45), 0)
+}
+
 test "any scribble can be signed" (first: [(u8, u8); 5], second: [(u8, u8); 3], seed: u8) {
   set_time_limit(120s)
   lines: List<List<(u8, u8)>> = [first, second]
