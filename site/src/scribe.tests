@@ -3,6 +3,7 @@ import ./hands
 import ./inspector
 import ./samples { Sample }
 import ./signature { Stroke }
+import ./stationery { Cut, Slant }
 import ./vector { at }
 
 // Signs all the way up, and checks every rule on the way.
@@ -82,6 +83,31 @@ test "the rules hold for the narrowest and the broadest nib, at either extreme o
 test "a name that runs downhill rises to emperor with the steepest nib" {
   set_time_limit(120s)
   _ = crowned(hands.signature_of(hands.tilted(:amelia, 21), degrees: 45), 0)
+}
+
+test "every rank gets all its own ornaments, however the writing slopes and the nib is held" {
+  set_time_limit(120s)
+  strokes = hands.tilted(:amelia, each(-21, -10, 10, 21))
+  signature = crowned(hands.signature_of(strokes, degrees: each(Slant.all).degrees), 0)
+  for rank in Rank.all {
+    // A spiral is only added where there's room to spare.
+    for ornament in ornaments.due_to(rank).filter(it => it.figure != :spiral) {
+      count = signature.flourishes.count(it => it.rank == rank and it.figure == ornament.figure)
+      expect count == if ornament.is_paired { 2 } else { 1 }
+    }
+  }
+}
+
+type Tilt = Int where -45 <= it <= 45
+
+test "any name rises to emperor, at any tilt and with any nib" (
+  sample: Sample,
+  tilt: Tilt,
+  cut: Cut,
+  seed: u8,
+) {
+  set_time_limit(120s)
+  _ = crowned(Signature(cut.nib(), hands.tilted(sample, tilt)), seed)
 }
 
 test "any scribble can be signed" (first: [(u8, u8); 5], second: [(u8, u8); 3], seed: u8) {
