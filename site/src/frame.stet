@@ -3,6 +3,7 @@
 import ./baseline
 import ./curves
 import ./dots { Dot }
+import ./nib { Nib }
 import ./signature { Signature }
 import ./sweeps { Pose }
 import ./vector { Vector, at }
@@ -14,7 +15,7 @@ pub fn Frame.new(signature: Signature) -> Frame {
   require not signature.bodies.is_empty()
 
   body = signature.bodies[0]
-  tilt = (F64(body.slope) / 1000.0).atan()
+  tilt = tilt_for(F64(body.slope) / 1000.0, signature.nib)
   corners = signature.bodies.flat_map(baseline.corners).map(corner => corner.turned(-tilt))
   ink = signature.strokes
     .flat_map(stroke => stroke.dots)
@@ -28,6 +29,17 @@ pub fn Frame.new(signature: Signature) -> Frame {
   in_scale = letters.clamp(bounds.width() / 9.5, bounds.width() / 7.0)
   unit = max(in_scale, max(3.6 * nib, 30.0))
   Frame { middle: middle.turned(tilt), tilt, unit, span: max(bounds.width() / unit, 6.0) }
+}
+
+// An ornament's own crossings have a hairline in them while the nib is between these angles to it.
+// The crown is the first to blot if it's any flatter, and the knot if it's any steeper.
+const least_slant = 22.0.to_radians()
+const most_slant = 48.0.to_radians()
+
+// The ornaments tilt with the writing, but the nib doesn't, so they go only as far as it allows.
+fn tilt_for(slope: F64, nib: Nib) -> F64 {
+  slant = F64(nib.up).atan2(F64(nib.across))
+  slope.atan().clamp(least_slant - slant, most_slant - slant)
 }
 
 pub fn Frame.place_of(self, on_paper: Vector) -> Vector {
