@@ -180,3 +180,12 @@ test "two tabs each keep their own signature, and a reload has the whole of the 
   second.reload()
   expect shapes(second, ".camera .flourish") + shapes(second, ".camera .stroke") == drawn
 }
+
+test "choosing an ink in an empty tab doesn't erase the name that another tab saved" {
+  (first, second) = (open_desk(), open_desk())
+  first.click("Amelia")
+  sign(first)
+  second.click("Blue and gold")
+  first.reload()
+  expect first.texts(css(".standing h2")) == ["Clerk"]
+}
