@@ -1,4 +1,4 @@
-import test_tabs { css, wait }
+import test_tabs { BrowserTab, css, wait }
 import ./helpers { open_desk, point, shapes, sign, write }
 
 with test_tabs
@@ -188,4 +188,50 @@ test "choosing an ink in an empty tab doesn't erase the name that another tab sa
   second.click("Blue and gold")
   first.reload()
   expect first.texts(css(".standing h2")) == ["Clerk"]
+}
+
+// These are all the controls that change an empty desk without putting a name on it.
+type Fiddle = nib | slant | ink | working | undo | redo
+
+fn fiddle_with(tab: BrowserTab, fiddle: Fiddle) {
+  match fiddle {
+    :nib => tab.click("Fine")
+    :slant => tab.click("45°")
+    :ink => tab.click(css(".setting [aria-label='Blue and gold']"))
+    :working => tab.click("Show the scribe's working")
+    :undo => tab.press("ctrl+z")
+    :redo => tab.press("ctrl+shift+z")
+  }
+}
+
+test "the saved signature outlasts whatever is done in a tab that never has a name" (
+  fiddles: [Fiddle; 4],
+) {
+  set_time_limit(120s)
+  (first, second) = (open_desk(), open_desk())
+  first.click("Amelia")
+  sign(first)
+  drawn = shapes(first, ".camera .flourish") + shapes(first, ".camera .stroke")
+  for fiddle in fiddles { fiddle_with(second, fiddle) }
+  first.reload()
+  expect shapes(first, ".camera .flourish") + shapes(first, ".camera .stroke") == drawn
+}
+
+test "a change of ink in a tab that has an older name keeps the newer one" {
+  (first, second) = (open_desk(), open_desk())
+  second.click("Henry")
+  first.click("Amelia")
+  sign(first)
+  fiddle_with(second, :ink)
+  first.reload()
+  expect first.texts(css(".standing h2")) == ["Clerk"]
+  expect first.attribute("Blue and gold", "aria-pressed") == "true"
+}
+
+test "a name that's cleared stays cleared, and a nib that's chosen for the next is remembered" {
+  tab = open_desk()
+  for control in ["Amelia", "New name", "Fine"] { tab.click(control) }
+  tab.reload()
+  expect tab.texts(css(".standing h2")) == ["A blank page"]
+  expect tab.attribute("Fine", "aria-pressed") == "true"
 }
