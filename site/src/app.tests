@@ -204,15 +204,18 @@ fn fiddle_with(tab: BrowserTab, fiddle: Fiddle) {
   }
 }
 
-test "the saved signature outlasts whatever is done in a tab that never has a name" (
-  fiddles: [Fiddle; 4],
-) {
+test "the saved signature outlasts whatever is done in a tab that never has a name" {
   set_time_limit(120s)
   (first, second) = (open_desk(), open_desk())
   first.click("Amelia")
   sign(first)
   drawn = shapes(first, ".camera .flourish") + shapes(first, ".camera .stroke")
-  for fiddle in fiddles { fiddle_with(second, fiddle) }
+  for earlier in Fiddle.all {
+    for later in Fiddle.all {
+      for fiddle in [earlier, later] { fiddle_with(second, fiddle) }
+    }
+  }
+
   first.reload()
   expect shapes(first, ".camera .flourish") + shapes(first, ".camera .stroke") == drawn
 }

@@ -11,7 +11,7 @@ import ./scribe { Rejection }
 import ./stationery { Cut, Inkwell }
 import ./vector { Vector }
 
-// Each tab has a desk of its own, and the one that was changed last is kept.
+// Each tab has a desk of its own, and the name that was changed last is kept.
 live kept = storage.slot("signature", Keepsake {})
 
 pub var folio = reopen()
@@ -33,7 +33,12 @@ pub live can_sign = not @is_blank and @rank != :emperor
 
 fn reopen() -> Folio { Folio(@kept.value) }
 
-fn keep() { @kept.set(keepsake.of(@work, @inkwell)) }
+// Choosing a nib for an empty desk changes no name, so it mustn't replace one from another tab.
+fn keep(was_blank: Bool) {
+  latest = keepsake.of(@work, @inkwell)
+  concerns_a_name = not (was_blank and @is_blank)
+  @kept.change(it => if concerns_a_name or it.strokes.is_empty() { it = copy latest })
+}
 
 // Only one pointer writes at a time, so a second finger leaves no mark.
 pub fn put_pen_down(pointer: Int, place: Vector) {
@@ -53,18 +58,21 @@ pub fn move_pen(pointer: Int, place: Vector) {
 }
 
 pub fn lift_pen(pointer: Int) {
-  if @trail is some(trail) and trail.pointer == pointer { settle(@folio.write(trail.stroke())) }
+  if @trail is some(trail) and trail.pointer == pointer {
+    stroke = trail.stroke()
+    change(it => it.write(stroke))
+  }
 }
 
-pub fn borrow(sample: Sample) { settle(@folio.begin_again(sample.strokes())) }
+pub fn borrow(sample: Sample) { change(it => it.begin_again(sample.strokes())) }
 
-pub fn start_over() { settle(@folio.begin_again([])) }
+pub fn start_over() { change(it => it.begin_again([])) }
 
-pub fn change_nib(cut: Cut) { settle(@folio.change_nib(cut.nib())) }
+pub fn change_nib(cut: Cut) { change(it => it.change_nib(cut.nib())) }
 
 pub fn dip_into(chosen: Inkwell) {
   @inkwell = chosen
-  keep()
+  @kept.change(it => it.inkwell = chosen)
 }
 
 pub fn show_working(is_shown: Bool) { @shows_working = is_shown }
@@ -85,7 +93,8 @@ fn show_signing(outcome: List<Rejection>?) {
     return
   }
 
-  settle(true)
+  settle()
+  keep(false)
   @rejections = rejected
   draw_slowly()
 }
@@ -95,17 +104,22 @@ pub fn download(shown: Rank) {
   Files.download(Files.from_bytes(picture.file_name(shown), "image/svg+xml", svg))
 }
 
-pub fn undo() { settle(@folio.undo()) }
+pub fn undo() { change(it => it.undo()) }
 
-pub fn redo() { settle(@folio.redo()) }
+pub fn redo() { change(it => it.redo()) }
+
+fn change(make_change: fn(edit Folio) -> Bool) {
+  was_blank = @folio.signature.strokes.is_empty()
+  if make_change(edit @folio) { keep(was_blank) }
+  settle()
+}
 
 // Whatever is half drawn belongs to the signature that was there before.
-fn settle(has_changed: Bool) {
+fn settle() {
   @trail = none
   @rejections = []
   draw_slowly.stop()
   @drawn = 1.0
-  if has_changed { keep() }
 }
 
 action draw_slowly() {
