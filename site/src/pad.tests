@@ -84,3 +84,14 @@ test "an emperor's flourishes all stay on the pad" {
   expect pad.y < ink.y and ink.y + ink.height < pad.y + pad.height
   expect ink.width > 0.85 * pad.width or ink.height > 0.8 * pad.height
 }
+
+test "a stroke isn't lost if Sign is pressed a moment before the pen lifts" {
+  tab = open_tab("/")
+  write(tab, [(300.0, 200.0), (300.0, 400.0)])
+  point(tab, 500.0, 200.0)
+  tab.pointer_down()
+  point(tab, 500.0, 400.0)
+  tab.press("s")
+  tab.pointer_up()
+  expect tab.count(css(".camera .stroke")) == 2 and tab.texts(css(".standing h2")) == ["Clerk"]
+}
