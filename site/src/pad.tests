@@ -95,3 +95,28 @@ test "a stroke isn't lost if Sign is pressed a moment before the pen lifts" {
   tab.pointer_up()
   expect tab.count(css(".camera .stroke")) == 2 and tab.texts(css(".standing h2")) == ["Clerk"]
 }
+
+test "whatever is pressed while the pen is down, its stroke is on the pad or one step away" {
+  set_time_limit(120s)
+  tab = open_tab("/")
+  write(tab, [(300.0, 200.0), (300.0, 400.0)])
+  point(tab, 500.0, 200.0)
+  tab.pointer_down()
+  point(tab, 500.0, 400.0)
+  (control, way_back) = each(
+    ("Sign as a Clerk", ""),
+    ("Fine", ""),
+    ("Broad", ""),
+    ("45°", ""),
+    ("All black", ""),
+    ("Undo", "Redo"),
+    ("Henry", "Undo"),
+    ("New name", "Undo"),
+  )
+  tab.press_in(control, "enter")
+  tab.pointer_up()
+  if way_back != "" { tab.click(way_back) }
+  [_, second] = shapes(tab, ".camera .stroke") else panic("two strokes were written")
+  [left, top, right, bottom] = extent(second) else panic("a shape has four edges")
+  expect ((left + right) / 2.0, (top + bottom) / 2.0) == (500.0, 300.0)
+}
