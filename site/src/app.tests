@@ -63,7 +63,7 @@ test "signing in the middle of a stroke doesn't lose the signing when the pen li
   point(tab, 200.0, 120.0)
   tab.press_in(css(".sign"), "enter")
   tab.pointer_up()
-  expect tab.count(css(".camera .stroke")) == 3 and tab.texts(css(".standing h2")) == ["Clerk"]
+  expect tab.count(css(".camera .stroke")) == 4 and tab.texts(css(".standing h2")) == ["Clerk"]
 }
 
 test "other flourishes replace only the latest signing, and Undo brings the first ones back" {

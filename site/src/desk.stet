@@ -33,11 +33,12 @@ pub live can_sign = not @is_blank and @rank != :emperor
 
 fn reopen() -> Folio { Folio(@kept.value) }
 
-// Choosing a nib for an empty desk changes no name, so it mustn't replace one from another tab.
-fn keep(was_blank: Bool) {
-  latest = keepsake.of(@work, @inkwell)
-  concerns_a_name = not (was_blank and @is_blank)
-  @kept.change(it => if concerns_a_name or it.strokes.is_empty() { it = copy latest })
+fn keep() { @kept.set(keepsake.of(@work, @inkwell)) }
+
+// An empty desk has only its nib to keep, and that mustn't replace a name from another tab.
+fn keep_nib() {
+  cut = stationery.cut_of(@work.nib)
+  @kept.change(it => if it.strokes.is_empty() { it.cut = cut })
 }
 
 // Only one pointer writes at a time, so a second finger leaves no mark.
@@ -58,10 +59,11 @@ pub fn move_pen(pointer: Int, place: Vector) {
 }
 
 pub fn lift_pen(pointer: Int) {
-  if @trail is some(trail) and trail.pointer == pointer {
-    stroke = trail.stroke()
-    change(it => it.write(stroke))
-  }
+  if @trail?.pointer == pointer { finish_stroke() }
+}
+
+fn finish_stroke() {
+  if @trail.take() is some(trail) and @folio.write(trail.stroke()) { keep() }
 }
 
 pub fn borrow(sample: Sample) { change(it => it.begin_again(sample.strokes())) }
@@ -78,6 +80,7 @@ pub fn dip_into(chosen: Inkwell) {
 pub fn show_working(is_shown: Bool) { @shows_working = is_shown }
 
 pub fn sign() {
+  finish_stroke()
   if @can_sign { show_signing(@folio.sign(new_seed())) }
 }
 
@@ -94,7 +97,7 @@ fn show_signing(outcome: List<Rejection>?) {
   }
 
   settle()
-  keep(false)
+  keep()
   @rejections = rejected
   draw_slowly()
 }
@@ -108,15 +111,19 @@ pub fn undo() { change(it => it.undo()) }
 
 pub fn redo() { change(it => it.redo()) }
 
+// A stroke that's under way is written first, as far as it got, so that it can't be lost.
 fn change(make_change: fn(edit Folio) -> Bool) {
-  was_blank = @folio.signature.strokes.is_empty()
-  if make_change(edit @folio) { keep(was_blank) }
+  finish_stroke()
+  was_blank = @is_blank
+  if make_change(edit @folio) {
+    if was_blank and @is_blank { keep_nib() } else { keep() }
+  }
+
   settle()
 }
 
 // Whatever is half drawn belongs to the signature that was there before.
 fn settle() {
-  @trail = none
   @rejections = []
   draw_slowly.stop()
   @drawn = 1.0
