@@ -142,3 +142,11 @@ test "if a saved signing is refused, the later ones stay, and are tried again at
   expect folio.signature.flourishes == kept.flourishes[1..]
   expect folio.try_another(9) is not none and folio.signature.rank() == :notary
 }
+
+test "a name can still be unsigned after a hundred other tries" {
+  set_time_limit(120s)
+  var folio = signed(1)
+  for seed in 1..=100 { expect folio.try_another(seed) is not none }
+  while folio.undo() {}
+  expect folio.signature.rank() == :plain
+}
