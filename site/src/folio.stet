@@ -8,7 +8,8 @@ import ./scribe { Rejection, has_grown }
 import ./signature { Signature, Stroke }
 
 pub type Folio { pub readonly signature: Signature, history: History<Signature> }
-  claim @history.max_steps > 0
+  // However a Folio was made, it has room for every step, so Undo forgets none.
+  claim @history.max_steps == Size.largest()
   // No stroke is altered or lost, and once a name is signed, its nib and strokes are fixed.
   claim every pub method except [begin_again, undo, redo] {
     keeps_handwriting(@signature, old @signature)

@@ -3,7 +3,7 @@ import ./hands
 import ./inspector
 import ./keepsake
 import ./samples { Sample }
-import ./stationery { Cut }
+import ./stationery { Breadth, Cut }
 
 type Step =
   | write(u8)
@@ -149,4 +149,22 @@ test "a name can still be unsigned after a hundred other tries" {
   for seed in 1..=100 { expect folio.try_another(seed) is not none }
   while folio.undo() {}
   expect folio.signature.rank() == :plain
+}
+
+test "Undo goes back through every state to a cleared signature, however long ago that was" {
+  set_time_limit(120s)
+  var folio = signed(1), states = List<Signature>()
+  for i in 0..each(101, 1500) {
+    states.push(folio.signature)
+    step: Step = match i % 4 {
+      0 => :clear
+      1 => :change_nib(Cut { breadth: Breadth.all[(i / 4) % 3] })
+      else => :write(u8.wrap(i))
+    }
+
+    expect take_step(edit folio, step)
+  }
+
+  for state in states.reversed() { expect folio.undo() and folio.signature == state }
+  expect folio.signature.rank() == :clerk
 }
