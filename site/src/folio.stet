@@ -45,7 +45,7 @@ pub fn Folio.new(kept: Keepsake) -> Folio {
     steps.push(earlier)
   }
 
-  var history = History<Signature>.new(max_steps: 100)
+  var history = History<Signature>.new(max_steps: Size.largest())
   for step in steps.reversed() { history.record(step) }
   Folio { signature, history }
 }
