@@ -76,3 +76,11 @@ test "the ink is remembered, even if nothing is written with it" {
   tab.reload()
   expect tab.attribute("Walnut and green", "aria-pressed") == "true"
 }
+
+test "the page says why the nib can't be changed, with no need to hover" {
+  tab = open_desk()
+  tab.click("Amelia")
+  expect not tab.has_text(css(".tools"), "fixed once a name is signed")
+  tab.press("s")
+  expect tab.has_text(css(".tools"), "fixed once a name is signed")
+}
