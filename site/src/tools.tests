@@ -84,3 +84,11 @@ test "the page says why the nib can't be changed, with no need to hover" {
   tab.press("s")
   expect tab.has_text(css(".tools"), "fixed once a name is signed")
 }
+
+test "every tooltip is on a button, where the keyboard can reach it" {
+  tab = open_desk()
+  for control in ["Show the scribe's working", "Amelia", "Sign as a Clerk"] {
+    tab.click(control)
+    expect tab.count(css("[data-tip]")) == tab.count(css("button[data-tip]")) > 0
+  }
+}
