@@ -27,6 +27,7 @@ pub view Tools() {
         </button>
       }
     </Setting>
+    <p class="hint">"Both are fixed once a name is signed."</p>
     <Setting name="Ink">
       for inkwell in Inkwell.all {
         <button
@@ -68,13 +69,6 @@ pub view Tools() {
 view Setting(name: Str, is_fixed: Bool = false, children: view()) {
   <div class="setting">
     <span aria-hidden="true">{name}</span>
-    <fieldset
-      class="segmented"
-      data-tip={if is_fixed { "This is fixed once a name is signed" } else { none }}
-      aria-label={name}
-      disabled={is_fixed}
-    >
-      children()
-    </fieldset>
+    <fieldset class="segmented" aria-label={name} disabled={is_fixed}>children()</fieldset>
   </div>
 }

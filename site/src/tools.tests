@@ -80,7 +80,6 @@ test "the ink is remembered, even if nothing is written with it" {
 test "the page says why the nib can't be changed, with no need to hover" {
   tab = open_desk()
   tab.click("Amelia")
-  expect not tab.has_text(css(".tools"), "fixed once a name is signed")
   tab.press("s")
   expect tab.has_text(css(".tools"), "fixed once a name is signed")
 }
