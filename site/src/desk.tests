@@ -1,5 +1,5 @@
 import json
-import test_tabs { BrowserTab, css, open_blank_tab }
+import test_tabs { BrowserTab, css, open_blank_tab, wait }
 import ./hands
 import ./signature { Flourish }
 
@@ -26,4 +26,24 @@ test "the page says so if a saved flourish is left out" {
   tab = open_with(amelia_with([line_at(450.0), line_at(330.0)]))
   expect tab.count(css(".camera .flourish")) == 1
   expect tab.count(css(".toast"), showing: "Left out 1 saved flourish") == 1
+}
+
+test "every saved flourish is either drawn or owned up to, for as long as it takes to notice" {
+  good = line_at(450.0)
+  (flourishes, notices): (List<Flourish>, List<Text>) = each(
+    ([], []),
+    ([good, line_at(500.0)], []),
+    ([line_at(330.0), good, line_at(320.0)], ["2 saved flourishes"]),
+    ([good, good], ["1 saved flourish"]),
+    ([Flourish { ..good, rank: :duke }, line_at(500.0)], ["1 saved flourish"]),
+  )
+  tab = open_with(amelia_with(flourishes))
+  wait(1m)
+  expect tab.count(css(".toast")) == notices.size
+  for notice in notices { expect tab.has_text(css(".toast"), "Left out {notice} that") }
+}
+
+test "the page says so if it can't read what was saved at all" {
+  tab = open_with(`{"strokes": 7}`)
+  expect tab.count(css(".toast"), showing: "The saved signature couldn't be read.") == 1
 }
