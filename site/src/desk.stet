@@ -33,6 +33,17 @@ pub live can_sign = not @is_blank and @rank != :emperor
 
 fn reopen() -> Folio { Folio(@kept.value) }
 
+// What another version of the page saved may not pass this one's checks.
+task own_up_to_losses {
+  lost = @kept.value.flourishes.size - @work.flourishes.size
+  if @kept.is_unreadable { warn("The saved signature couldn't be read.") }
+  if lost > 0 {
+    warn("Left out {lost.with_noun("saved flourish", "saved flourishes")} that broke a rule.")
+  }
+}
+
+fn warn(text: Str) { toasts.show(text, kind: :warning, duration: 0s) }
+
 fn keep() { @kept.set(keepsake.of(@work, @inkwell)) }
 
 // An empty desk has only its nib to keep, and that mustn't replace a name from another tab.

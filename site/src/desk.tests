@@ -43,6 +43,13 @@ test "every saved flourish is either drawn or owned up to, for as long as it tak
   for notice in notices { expect tab.has_text(css(".toast"), "Left out {notice} that") }
 }
 
+test "a notice isn't printed on the sheet" {
+  tab = open_with(amelia_with([line_at(330.0)]))
+  expect tab.is_visible(css(".toast"))
+  tab.set_printing(true)
+  expect not tab.is_visible(css(".toast"))
+}
+
 test "the page says so if it can't read what was saved at all" {
   tab = open_with(`{"strokes": 7}`)
   expect tab.count(css(".toast"), showing: "The saved signature couldn't be read.") == 1
