@@ -76,6 +76,7 @@ pub data Hand {
   lean: F64 = 0.0,
   wobble: F64 = 0.0,
   shake: F64 = 0.0,
+  middle: F64 = 500.0,
   baseline: F64 = 350.0,
 }
 
@@ -87,7 +88,7 @@ pub const unsteady = Hand { size: 50.0, lean: 0.1, wobble: 0.08, shake: 1.5 }
 // `small` has the places on the small letters that lie between their feet and the height of an x.
 pub data Printed { strokes: List<Stroke> = [], small: List<Vector> = [] }
 
-// The name is centered on x = 500, where its baseline is at the height that the hand gives.
+// The name is centered on the hand's `middle`, where its baseline is at the height that it gives.
 pub fn Hand.print(self, name: Str, seed: Int = 0) -> Printed {
   letters = name.chars.list()
   var printed = Printed {}, dice = Dice(seed), left = -letters.sum(width_of) / 2.0
@@ -98,7 +99,7 @@ pub fn Hand.print(self, name: Str, seed: Int = 0) -> Printed {
       on_paper = places.map(place => {
         y = @height_of(place.y, letter) * scale + lift
         x = left + place.x * scale + @lean * y
-        at(500.0, @baseline) + at(x, @slope * x - y) * (@size / 10.0)
+        at(@middle, @baseline) + at(x, @slope * x - y) * (@size / 10.0)
       })
 
       shaken = on_paper.map(it => it + at(dice.sign(), dice.sign()) * dice.between(0.0, @shake))
@@ -121,7 +122,7 @@ pub fn Hand.heart_of(self, name: Str) -> List<Vector> {
   half = (name.chars.list().sum(width_of) / 2.0) * @size / 10.0
   (left, right) = (21.0 - half + @lean * @size, half - letter_gap * @size / 10.0 - 21.0)
   corners = [(left, 0.75), (right, 0.75), (right, 0.25), (left, 0.25)]
-  corners.map(((x, height)) => at(500.0 + x, @baseline + @slope * x - height * @size))
+  corners.map(((x, height)) => at(@middle + x, @baseline + @slope * x - height * @size))
 }
 
 fn Hand.height_of(self, y: F64, letter: Char) -> F64 {

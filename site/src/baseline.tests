@@ -143,3 +143,10 @@ test "joined-up writing is found at any size and on any slope" {
 test "the arm of a capital isn't a line of its own" {
   expect bodies_of(each(plain, tall).print(each("Karen", "Yvonne")).strokes).size == 1
 }
+
+test "no flourish may be drawn through a short name that's just above a joined-up one" {
+  upper = Hand { size: 32.0, baseline: 280.0 }.print("Li")
+  signature = hands.signature_of(upper.strokes + hands.half_size(:henry))
+  through_the_i = hands.through([(495.0, 272.0), (540.0, 242.0)])
+  expect signature.objection_to(through_the_i.dots) == :enters_the_letters
+}

@@ -28,6 +28,11 @@ pub fn tilted(sample: Sample, degrees: Int) -> List<Stroke> {
   moved(sample.strokes(), place => middle + ((place - middle) * 0.7).turned(angle))
 }
 
+// Its small letters are 32 high, and it still stands on (500, 360).
+pub fn half_size(sample: Sample) -> List<Stroke> {
+  moved(sample.strokes(), place => (place + at(500.0, 360.0)) / 2.0)
+}
+
 // The baselines are at 240 and 440.
 pub fn two_lines() -> List<Stroke> {
   moved(Sample.henry.strokes(), place => place - at(0.0, 120.0))
