@@ -150,3 +150,15 @@ test "no flourish may be drawn through a short name that's just above a joined-u
   through_the_i = hands.through([(495.0, 272.0), (540.0, 242.0)])
   expect signature.objection_to(through_the_i.dots) == :enters_the_letters
 }
+
+test "a short name has a body wherever it stands, over or under a joined-up one" {
+  set_time_limit(120s)
+  joined = hands.half_size(each(Sample.all))
+  baseline = 360.0 + 32.0 * each(-3.0, -2.6, -2.3, 2.3, 2.6, 3.0)
+  for name in ["i", "Li", "Jo", "Ty", "Ed", "Al", "Kit"] {
+    for middle in [380.0, 440.0, 500.0, 560.0, 620.0] {
+      short = Hand { size: 32.0, middle, baseline }.print(name)
+      expect furthest_outside(short.small, bodies_of(joined + short.strokes)) <= 8.0
+    }
+  }
+}
