@@ -5,7 +5,7 @@
 import ./body { Body }
 import ./dots
 import ./signature { Stroke }
-import ./vector { Bounds, Vector, at }
+import ./vector { Vector, at }
 
 const row_height = 2.0
 const least_rows = 8
@@ -14,6 +14,9 @@ const least_travel = 100.0
 
 // A pen that turns back by no more points than this is only trembling.
 const tremor = 4.0
+
+// Strokes whose middles come within this many points of each other run into one.
+const touching = 8.0
 
 // A row is in the body if it has this share of the busiest rows' crossings.
 const busy_share = 0.42
@@ -24,7 +27,7 @@ const tail_dots = 7
 // There's one body for each line of writing, with the busiest first.
 pub fn bodies_of(strokes: [Stroke]) -> List<Body> {
   var curves = strokes.map(stroke => stroke.dots.map(vector.of_dot)).filter(it => it.size > 1)
-  var bodies = List<Body>(), placed = List<Bounds>()
+  var bodies = List<Body>(), placed = List<Vector>()
   while not curves.is_empty() {
     band = busiest_band(curves).taking_in(curves)
 
@@ -34,19 +37,19 @@ pub fn bodies_of(strokes: [Stroke]) -> List<Body> {
     bodies.push(body_in(band, curves))
     in_line = curves.filter(curve => band.accounts_for(curve))
     if in_line.is_empty() { break }
-    placed.extend(in_line.map(curve => vector.bounds_of(curve)))
+    for curve in in_line { placed.extend(curve.filter(place => band.is_near(place))) }
     curves.retain(curve => not band.accounts_for(curve))
   }
 
   bodies
 }
 
-// Even an i stands upright, as a dot or a bar doesn't. But a stroke that touches a letter which has
-// been placed is a part of that letter, such as the arm of a K.
-fn is_lone_letter(curve: [Vector], placed: [Bounds]) -> Bool {
+// Even an i stands upright, as a dot or a bar doesn't. But a stroke that touches the ink which has
+// been `placed`, in a line's body or near it, is a part of a letter there, such as the arm of a K.
+fn is_lone_letter(curve: [Vector], placed: [Vector]) -> Bool {
   bounds = vector.bounds_of(curve)
   bounds.height() > max(least_height, bounds.width() / 2.0)
-    and not placed.any(letter => letter.widened(tremor).overlaps(bounds))
+    and not curve.any(place => placed.any(other => place.distance_to(other) <= touching))
 }
 
 // A place's level is how far down it is once the slope has been taken out.
@@ -56,6 +59,10 @@ fn level(place: Vector, slope: F64) -> F64 { place.y - slope * place.x }
 data Band { slope: F64, top: F64, bottom: F64, travel: F64 }
 
 fn Band.holds(self, place: Vector) -> Bool { @top <= level(place, @slope) <= @bottom }
+
+fn Band.is_near(self, place: Vector) -> Bool {
+  (level(place, @slope) - (@top + @bottom) / 2.0).abs() <= @bottom - @top
+}
 
 // Whether the curve lies in the band, or runs through its middle. A tail that only dips in from the
 // line above doesn't count.

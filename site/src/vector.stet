@@ -52,10 +52,3 @@ pub fn Bounds.middle(self) -> Vector { (@low + @high) / 2.0 }
 pub fn Bounds.widened(self, margin: F64) -> Bounds {
   Bounds { low: @low - margin, high: @high + margin }
 }
-
-pub fn Bounds.overlaps(self, other: Bounds) -> Bool {
-  @low.x <= other.high.x
-    and other.low.x <= @high.x
-    and @low.y <= other.high.y
-    and other.low.y <= @high.y
-}
