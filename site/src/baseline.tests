@@ -162,3 +162,16 @@ test "a short name has a body wherever it stands, over or under a joined-up one"
     }
   }
 }
+
+test "a surname that's written below and to the right has a level baseline of its own" {
+  first = Hand { size: 50.0, middle: 300.0, baseline: 200.0 }.print("Anna")
+  second = Hand { size: 50.0, middle: 650.0, baseline: 300.0 }.print("Moore")
+  expect bodies_of(first.strokes + second.strokes).map(body => body.slope) == [0, 0]
+}
+
+test "no flourish may be drawn through a surname that has slipped below the line" {
+  surname = Hand { size: 32.0, middle: 800.0, baseline: 392.0 }.print("Ed")
+  signature = hands.signature_of(hands.half_size(:lady_jane) + surname.strokes)
+  through_the_d = hands.through([(795.0, 404.0), (825.0, 383.0)])
+  expect signature.objection_to(through_the_d.dots) == :enters_the_letters
+}
