@@ -175,3 +175,25 @@ test "no flourish may be drawn through a surname that has slipped below the line
   through_the_d = hands.through([(795.0, 404.0), (825.0, 383.0)])
   expect signature.objection_to(through_the_d.dots) == :enters_the_letters
 }
+
+test "two words both have their small letters in a body, however far out of line they are" {
+  set_time_limit(120s)
+  drop = 32.0 * each(-3.0, -2.0, -1.0, -0.6, -0.3, 0.0, 0.3, 0.6, 1.0, 2.0, 3.0)
+  for first in ["Anna", "Margaret", "Jo", "Philip"] {
+    for second in ["Moore", "Ed", "Smith", "Green"] {
+      left = Hand { size: 32.0, middle: 280.0 }.print(first)
+      right = Hand { size: 32.0, middle: 600.0, baseline: 350.0 + drop }.print(second)
+      bodies = bodies_of(left.strokes + right.strokes)
+      expect furthest_outside(left.small + right.small, bodies) <= 8.0
+    }
+  }
+}
+
+test "words that are well out of line each have a body that lies as they do" {
+  slope = each(-0.1, 0.0, 0.1)
+  drop = 32.0 * each(-4.0, -3.0, 3.0, 4.0) + slope * 320.0
+  left = Hand { size: 32.0, slope, middle: 280.0 }.print(each("Marianne", "Susanna"))
+  right = Hand { size: 32.0, slope, middle: 600.0, baseline: 350.0 + drop }.print("Emerson")
+  bodies = bodies_of(left.strokes + right.strokes)
+  expect bodies.size == 2 and bodies.all(body => (F64(body.slope) / 1000.0).is_near(slope, 0.05))
+}
