@@ -6,6 +6,7 @@ import ./body { Body }
 import ./dots
 import ./signature { Stroke }
 import ./vector { Vector, at }
+import ./words { Word, words_in }
 
 const row_height = 2.0
 const least_rows = 8
@@ -29,7 +30,7 @@ pub fn bodies_of(strokes: [Stroke]) -> List<Body> {
   var curves = strokes.map(stroke => stroke.dots.map(vector.of_dot)).filter(it => it.size > 1)
   var bodies = List<Body>(), placed = List<Vector>()
   while not curves.is_empty() {
-    band = busiest_band(curves).taking_in(curves)
+    band = busiest_line(curves)
 
     // Once the lines are gone, what's left is dots, bars and parts of capitals.
     is_line = band.travel >= least_travel or curves.any(curve => is_lone_letter(curve, placed))
@@ -42,6 +43,31 @@ pub fn bodies_of(strokes: [Stroke]) -> List<Body> {
   }
 
   bodies
+}
+
+// A word may sit a little above or below its neighbors, so the band grows to hold its small
+// letters.
+fn busiest_line(curves: [List<Vector>]) -> Band {
+  words = words_in(curves)
+  slope = slope_of(curves, words)
+  band = busiest_band(curves, slope).taking_in(curves)
+  strays = words.filter_map(word => band.better_span_for(rule(word.curves, slope)))
+  band.grown_to(strays.filter(span => band.share_of(span) > 0.0))
+}
+
+// Where a band of this height would catch the most of a word's crossings, unless that's about where
+// it is. In a tie the lowest place wins, since tall letters stand on the baseline.
+fn Band.better_span_for(self, word: Ruling) -> Span? {
+  // A full stop or a dash has no small letters.
+  if F64(word.counts.size) * row_height < (@bottom - @top) / 2.0 { return none }
+
+  spans = List.filled_by(word.counts.size, row => {
+    head = word.top + F64(row) * row_height
+    Span { head, foot: head + @bottom - @top }
+  })
+
+  best = try spans.max_by(span => (word.crossings_in(span), span.head.ordered_bits()))
+  if @share_of(best) < 0.8 { best } else { none }
 }
 
 // Even an i stands upright, as a dot or a bar doesn't. But a stroke that touches the ink which has
@@ -87,8 +113,12 @@ fn Band.taking_in(self, curves: [List<Vector>]) -> Band {
   is_short = @travel < 6.0 * height
   if is_short and letters.min_by(span => span.height()) is some(shortest) { small.push(shortest) }
 
+  @grown_to(small)
+}
+
+fn Band.grown_to(self, spans: [Span]) -> Band {
   var grown = copy self
-  for span in small {
+  for span in spans {
     grown.top = min(grown.top, span.head)
     grown.bottom = max(grown.bottom, span.foot)
   }
@@ -96,7 +126,7 @@ fn Band.taking_in(self, curves: [List<Vector>]) -> Band {
   grown
 }
 
-// The highest and lowest levels of a stroke.
+// The highest and lowest levels of a stroke, or of some small letters.
 data Span { head: F64, foot: F64 }
 
 fn Span.height(self) -> F64 { @foot - @head }
@@ -148,13 +178,36 @@ fn Ruling.fit(self) -> F64 {
   F64(@counts.sum(count => count * count) + 1) / (total * total) * (1.0 - 0.6 * @slope.abs())
 }
 
+fn Ruling.crossings_in(self, span: Span) -> Int {
+  @counts[@row_at(span.head)..@row_at(span.foot)].sum()
+}
+
+// A level that's above or below all the ink counts as its very top or bottom.
+fn Ruling.row_at(self, height: F64) -> Int {
+  ((height - @top) / row_height).round().to_int_clamped(0, @counts.size)
+}
+
 // The count that's reached by enough rows to make a body. A few rows may have more, where arches
 // and bars happen to line up, and in a short name those would outweigh the rest.
 fn Ruling.steady_peak(self) -> Int { @counts.sorted().reversed().get(least_rows - 1) else 0 }
 
-fn busiest_band(curves: [List<Vector>]) -> Band {
-  rulings = List.filled_by(41, i => rule(curves, F64(i - 20) * 0.02))
-  ruling = rulings.max_by(it => it.fit()) else panic("there are 41 rulings")
+// A steep ruling can thread two level words that stand at different heights. So how well it fits
+// each word, by that word's share of the ink, counts for twice as much as how well it fits them
+// all.
+fn slope_of(curves: [List<Vector>], words: [Word]) -> F64 {
+  slopes = List.filled_by(41, i => F64(i - 20) * 0.02)
+  best = slopes.max_by(slope => {
+    apart = words.sum(word => ink_in(word.curves) * rule(word.curves, slope).fit().ln())
+    rule(curves, slope).fit().ln() + 2.0 * apart / ink_in(curves)
+  })
+
+  best else panic("there are 41 slopes")
+}
+
+fn ink_in(curves: [List<Vector>]) -> F64 { F64(curves.sum(curve => curve.size)) }
+
+fn busiest_band(curves: [List<Vector>], slope: F64) -> Band {
+  ruling = rule(curves, slope)
   (first, end) = busiest_rows(ruling.counts, F64(ruling.steady_peak()) * busy_share)
   (top, bottom) = (ruling.top + F64(first) * row_height, ruling.top + F64(end + 1) * row_height)
   travel = F64(ruling.counts[first..end].sum()) * row_height

@@ -163,10 +163,12 @@ test "a short name has a body wherever it stands, over or under a joined-up one"
   }
 }
 
-test "a surname that's written below and to the right has a level baseline of its own" {
+test "a surname that's written below and to the right doesn't tilt the baseline" {
   first = Hand { size: 50.0, middle: 300.0, baseline: 200.0 }.print("Anna")
   second = Hand { size: 50.0, middle: 650.0, baseline: 300.0 }.print("Moore")
-  expect bodies_of(first.strokes + second.strokes).map(body => body.slope) == [0, 0]
+  bodies = bodies_of(first.strokes + second.strokes)
+  expect bodies[0].slope == bodies_of(second.strokes)[0].slope
+  expect furthest_outside(first.small + second.small, bodies) <= 50.0 / 4.0
 }
 
 test "no flourish may be drawn through a surname that has slipped below the line" {
@@ -196,4 +198,13 @@ test "words that are well out of line each have a body that lies as they do" {
   right = Hand { size: 32.0, slope, middle: 600.0, baseline: 350.0 + drop }.print("Emerson")
   bodies = bodies_of(left.strokes + right.strokes)
   expect bodies.size == 2 and bodies.all(body => (F64(body.slope) / 1000.0).is_near(slope, 0.05))
+}
+
+test "a second word that's in line, or a full stop, doesn't make the body any taller" {
+  first = Hand { size: 40.0, middle: 300.0 }.print("Marianne").strokes
+  stop = hands.through([(600.0, 345.0), (603.0, 351.0)])
+  words = ["Peggy", "Li", "Smith"].map(it => Hand { size: 40.0, middle: 650.0 }.print(it).strokes)
+  after: List<Stroke> = each([stop], words[0], words[1], words[2])
+  [body] = bodies_of(first + after) else panic("it's one line")
+  expect fits(body, 350.0, 40.0, 0.0)
 }
