@@ -208,3 +208,9 @@ test "a second word that's in line, or a full stop, doesn't make the body any ta
   [body] = bodies_of(first + after) else panic("it's one line")
   expect fits(body, 350.0, 40.0, 0.0)
 }
+
+test "two lines that are written without lifting the pen each have a body" {
+  bodies = bodies_of(hands.unlifted(:amelia, :amelia, 112.0)).sorted_by(body => body.top)
+  expect bodies.size == 2
+  expect lies_between(bodies[0], 328.0, 360.0) and lies_between(bodies[1], 440.0, 472.0)
+}

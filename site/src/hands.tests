@@ -39,6 +39,13 @@ pub fn two_lines() -> List<Stroke> {
     + moved(Sample.amelia.strokes(), place => place + at(0.0, 80.0))
 }
 
+// The pen runs on from the end of one name to the start of the other. Each is half size, and the
+// second is `drop` points lower.
+pub fn unlifted(first: Sample, second: Sample, drop: F64) -> List<Stroke> {
+  (upper, lower) = (half_size(first), moved(half_size(second), place => place + at(0.0, drop)))
+  [pen.stroke_along((upper[0].dots + lower[0].dots).map(vector.of_dot))] + upper[1..] + lower[1..]
+}
+
 // "NEIL" in block capitals, which reach from 250 down to 350.
 pub fn capitals() -> List<Stroke> {
   [
