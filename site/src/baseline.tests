@@ -214,3 +214,14 @@ test "two lines that are written without lifting the pen each have a body" {
   expect bodies.size == 2
   expect lies_between(bodies[0], 328.0, 360.0) and lies_between(bodies[1], 440.0, 472.0)
 }
+
+test "lifting the pen between two lines makes no difference to whether their letters are covered" {
+  (first, second) = (each(Sample.all), each(Sample.all))
+  drop = 32.0 * each(-3.5, 2.5, 3.5, 5.0)
+  strokes = hands.unlifted(first, second, drop)
+
+  // At half size, every sample has small letters from 400 to 610, between the heights 328 and 360.
+  corners = [at(400.0, 328.0), at(610.0, 328.0), at(610.0, 360.0), at(400.0, 360.0)]
+  letters = corners + corners.map(corner => corner + at(0.0, drop))
+  expect furthest_outside(letters, bodies_of(strokes)) <= 8.0
+}
