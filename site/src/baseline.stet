@@ -19,6 +19,9 @@ const tremor = 4.0
 // Strokes whose middles come within this many points of each other run into one.
 const touching = 8.0
 
+// A stretch that goes up or down this many times is writing, and not just a tall letter or a tail.
+const least_swings = 6
+
 // A row is in the body if it has this share of the busiest rows' crossings.
 const busy_share = 0.42
 
@@ -40,6 +43,7 @@ pub fn bodies_of(strokes: [Stroke]) -> List<Body> {
     if in_line.is_empty() { break }
     for curve in in_line { placed.extend(curve.filter(place => band.is_near(place))) }
     curves.retain(curve => not band.accounts_for(curve))
+    for curve in in_line { curves.extend(band.writing_beyond(curve)) }
   }
 
   bodies
@@ -95,6 +99,22 @@ fn Band.is_near(self, place: Vector) -> Bool {
 fn Band.accounts_for(self, curve: [Vector]) -> Bool {
   above = curve.count(place => level(place, @slope) < (@top + @bottom) / 2.0)
   min(above, curve.size - above) * 10 >= curve.size or curve.all(place => @holds(place))
+}
+
+// The stretches of a curve that are writing outside the band, where the pen ran on to another line.
+// They're always shorter than the curve, so that the search for lines comes to an end.
+fn Band.writing_beyond(self, curve: [Vector]) -> List<List<Vector>> {
+  var stretches = List<List<Vector>>(), first = 0
+  for end in 0..=curve.size {
+    if end < curve.size and not @holds(curve[end]) { continue }
+    stretch = curve[first..end]
+    first = end + 1
+    if not 0 < stretch.size < curve.size { continue }
+    swings = turns_in(stretch.map(place => level(place, @slope))).size - 1
+    if swings >= least_swings { stretches.push(stretch) }
+  }
+
+  stretches
 }
 
 // A few printed letters say little about their slope, and seldom stand quite in line. So the band
