@@ -97,3 +97,23 @@ pub proof fn an_end_is_carried_on_once(signature: Signature, first: Int, second:
   claim if signature.nib.is_thick(move_to(line, 1)) { line[0] != one[0] }
   claim if signature.nib.is_thick(move_to(line, line.size - 1)) { line[line.size - 1] != one[0] }
 }
+
+// Nor does a thick flourish that came before them both.
+pub proof fn a_flourish_is_carried_on_once(
+  signature: Signature,
+  earlier: Int,
+  first: Int,
+  second: Int,
+) {
+  require 0 <= earlier < first < second < signature.flourishes.size
+
+  spec line = signature.flourishes[earlier].dots
+  spec one = signature.flourishes[first].dots
+  spec other = signature.flourishes[second].dots
+
+  require one.size > 1, other.size > 1, line.size > 1, one[0] == other[0]
+  require signature.nib.is_thick(move_to(one, 1)), signature.nib.is_thick(move_to(other, 1))
+
+  claim if signature.nib.is_thick(move_to(line, 1)) { line[0] != one[0] }
+  claim if signature.nib.is_thick(move_to(line, line.size - 1)) { line[line.size - 1] != one[0] }
+}
