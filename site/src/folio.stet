@@ -128,12 +128,17 @@ pub fn Folio.can_undo(self) -> Bool { @history.can_undo() }
 pub fn Folio.can_redo(self) -> Bool { @history.can_redo() }
 
 pub fn Folio.undo(edit self) -> Bool {
+  claim @signature == (old self).undone()
   claim if result { @redone() == old @signature } else { @signature == old @signature }
 
   @history.undo(edit @signature)
 }
 
-pub fn Folio.redo(edit self) -> Bool { @history.redo(edit @signature) }
+pub fn Folio.redo(edit self) -> Bool {
+  claim @signature == (old self).redone()
+
+  @history.redo(edit @signature)
+}
 
 // What Undo and Redo would bring back. These are only for the claims.
 fn Folio.undone(self) -> Signature {
