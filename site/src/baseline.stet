@@ -60,7 +60,7 @@ fn busiest_line(curves: [List<Vector>]) -> Band {
 }
 
 // Where a band of this height would catch the most of a word's crossings, unless that's about where
-// it is. In a tie the lowest place wins, since tall letters stand on the baseline.
+// it is. If several places tie, the word is in line when it stands on the band or hangs from it.
 fn Band.better_span_for(self, word: Ruling) -> Span? {
   // A full stop or a dash has no small letters.
   if F64(word.counts.size) * row_height < (@bottom - @top) / 2.0 { return none }
@@ -70,8 +70,10 @@ fn Band.better_span_for(self, word: Ruling) -> Span? {
     Span { head, foot: head + @bottom - @top }
   })
 
-  best = try spans.max_by(span => (word.crossings_in(span), span.head.ordered_bits()))
-  if @share_of(best) < 0.8 { best } else { none }
+  most = try spans.map(span => word.crossings_in(span)).max()
+  best = spans.filter(span => word.crossings_in(span) == most)
+  (highest, lowest) = (try best.first(), try best.last())
+  if max(@share_of(highest), @share_of(lowest)) < 0.8 { lowest } else { none }
 }
 
 // Even an i stands upright, as a dot or a bar doesn't. But a stroke that touches the ink which has
