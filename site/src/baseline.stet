@@ -63,7 +63,7 @@ fn busiest_line(curves: [List<Vector>]) -> Band {
 // it is. If several places tie, the word is in line when it stands on the band or hangs from it.
 fn Band.better_span_for(self, word: Ruling) -> Span? {
   // A full stop or a dash has no small letters.
-  if F64(word.counts.size) * row_height < (@bottom - @top) / 2.0 { return none }
+  if word.height() < (@bottom - @top) / 2.0 { return none }
 
   spans = List.filled_by(word.counts.size, row => {
     head = word.top + F64(row) * row_height
@@ -73,7 +73,8 @@ fn Band.better_span_for(self, word: Ruling) -> Span? {
   most = try spans.map(span => word.crossings_in(span)).max()
   best = spans.filter(span => word.crossings_in(span) == most)
   (highest, lowest) = (try best.first(), try best.last())
-  if max(@share_of(highest), @share_of(lowest)) < 0.8 { lowest } else { none }
+  if max(@share_of(highest), @share_of(lowest)) >= 0.8 { return none }
+  Span { head: lowest.head, foot: min(lowest.foot, word.top + word.height()) }
 }
 
 // Even an i stands upright, as a dot or a bar doesn't. But a stroke that touches the ink which has
@@ -199,6 +200,8 @@ fn Ruling.fit(self) -> F64 {
   total = F64(@counts.sum() + 1)
   F64(@counts.sum(count => count * count) + 1) / (total * total) * (1.0 - 0.6 * @slope.abs())
 }
+
+fn Ruling.height(self) -> F64 { F64(@counts.size) * row_height }
 
 fn Ruling.crossings_in(self, span: Span) -> Int {
   @counts[@row_at(span.head)..@row_at(span.foot)].sum()

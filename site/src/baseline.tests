@@ -225,3 +225,10 @@ test "lifting the pen between two lines makes no difference to whether their let
   letters = corners + corners.map(corner => corner + at(0.0, drop))
   expect furthest_outside(letters, bodies_of(strokes)) <= 8.0
 }
+
+test "a body isn't widened past the ink of a word that's shorter than it" {
+  low = hands.through([(39.0, 74.4), (39.0, 69.6), (39.0, 153.6), (39.0, 74.4)])
+  high = hands.through([(0.0, 0.0), (0.0, 36.0), (0.0, 0.0)])
+  [body] = bodies_of([low, high]) else panic("it's one line")
+  expect lies_between(body, 0.0, 153.6)
+}
