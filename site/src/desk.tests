@@ -1,6 +1,9 @@
+import gzip
 import json
 import test_tabs { BrowserTab, css, open_blank_tab, wait }
 import ./hands
+import ./helpers { shapes }
+import ./outline
 import ./signature { Flourish }
 
 with test_tabs
@@ -53,4 +56,19 @@ test "a notice isn't printed on the sheet" {
 test "the page says so if it can't read what was saved at all" {
   tab = open_with(`{"strokes": 7}`)
   expect tab.count(css(".toast"), showing: "The saved signature couldn't be read.") == 1
+}
+
+// The page saved this before it cut any notches in a body. Don't make it again.
+const old_save: [u8] = embed "golden/emperor_amelia.json.gz"
+
+test "an emperor that an earlier version saved comes back with every stroke and flourish" {
+  saved = gzip.decompress(old_save).utf8_lossy()
+  before = json.decode<Keepsake>(saved)
+  tab = open_with(saved)
+  expect before.flourishes.size == 19 and tab.count(css(".toast")) == 0
+  expect tab.texts(css(".standing h2")) == ["Emperor"]
+  nib = before.cut.nib()
+  expect shapes(tab, ".camera .stroke") == before.strokes.map(it => outline.of_stroke(it.dots, nib))
+  expect shapes(tab, ".camera .flourish")
+    == before.flourishes.map(it => outline.of_flourish(it, nib, it.dots.size))
 }
