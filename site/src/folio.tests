@@ -1,4 +1,5 @@
 import json
+import ./alphabet
 import ./hands
 import ./inspector
 import ./keepsake
@@ -167,4 +168,16 @@ test "Undo goes back through every state to a cleared signature, however long ag
 
   for state in states.reversed() { expect folio.undo() and folio.signature == state }
   expect folio.signature.rank() == :clerk
+}
+
+test "each try at a baron extends an end that the knight's signature had" {
+  set_time_limit(120s)
+  var folio = Folio(Keepsake { strokes: alphabet.plain.print(each("Jill", "TOM")).strokes })
+  for seed in 1..=4 { expect folio.sign(seed) is not none }
+  knight = copy folio.signature
+  for seed in 5..=10 {
+    expect (if seed == 5 { folio.sign(seed) } else { folio.try_another(seed) }) is not none
+    expect folio.signature.rank() == :baron
+    expect not inspector.extensions(knight, folio.signature).is_empty()
+  }
 }

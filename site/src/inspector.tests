@@ -1,7 +1,7 @@
 // A slow, plain check of the brief's rules. It works in floats and angles, and shares no code with
 // the Signature's own checks.
 import ./baseline
-import ./signature { Signature }
+import ./signature { Flourish, Signature }
 import ./vector { Vector, at }
 
 data Piece { from: Vector, to: Vector }
@@ -50,6 +50,13 @@ pub fn trespasses_on(corners: [Vector], signature: Signature) -> Int {
   ink = places.flat_map(place => [place - corner, place, place + corner])
   edges = pieces_of(corners + [corners[0]])
   ink.count(place => edges.all(edge => (edge.to - edge.from).cross(place - edge.from) > 0.0))
+}
+
+// The flourishes that `after` has gained which begin at the very end of a line that `before` had.
+pub fn extensions(before: Signature, after: Signature) -> List<Flourish> {
+  lines = before.strokes.map(it => it.dots) + before.flourishes.map(it => it.dots)
+  tips = lines.flat_map(dots => [dots[0], dots[dots.size - 1]])
+  after.flourishes[before.flourishes.size..].filter(it => tips.has(it.dots[0]))
 }
 
 // The corners of each closed shape in the data of an SVG path.
