@@ -35,3 +35,8 @@ pub fn due_to(rank: Rank) -> List<Ornament> {
     :emperor => [:wings, :brackets, :volutes]
   }
 }
+
+// No signing relies on an end being left over from long ago, since each leaves a new one.
+claim every rank: Rank {
+  rank == :plain or rank == :emperor or due_to(rank).any(it => it.loose != :neither)
+}

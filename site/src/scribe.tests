@@ -14,6 +14,11 @@ fn crowned(take signature: Signature, seed: Int) -> Signature {
     expect signature.rank() == rank
     expect signature.strokes == before.strokes
     expect signature.flourishes_at(before.rank()) == before.flourishes
+
+    // The handwriting may have no free end, but after that the scribe has its own to carry on.
+    if rank != :clerk {
+      expect not inspector.extensions(before, signature).is_empty()
+    }
   }
 
   expect inspector.blots(signature) == 0 and inspector.trespasses(signature) == 0
@@ -65,6 +70,13 @@ test "a short printed name on a slope is signed round where its small letters re
   hand = Hand { ..alphabet.tall, slope: each(-0.12, 0.06) }
   signature = crowned(hands.signature_of(hand.print(name).strokes), 3)
   expect inspector.trespasses_on(hand.heart_of(name), signature) == 0
+}
+
+test "a printed name has an end to carry on at every later rank, in any hand" {
+  set_time_limit(120s)
+  hand = each(alphabet.plain, alphabet.italic, alphabet.unsteady)
+  name = each("O", "Bob", "OTTO", "Ivy", "Vera", "Mary Jones")
+  _ = crowned(hands.signature_of(hand.print(name).strokes), 5)
 }
 
 test "no flourish may be drawn through the i of Li, or between it and the L" {
