@@ -36,10 +36,12 @@ pub fn attempt(
   draft(:apart, shifted(whole, shift), ornament, straying(shift, sketch.outward))
 }
 
-// Ends that mirror each other are only carried on together, and from the right-hand one.
+// Ends that mirror each other are only carried on together, and from the right-hand one. A sprig is
+// the last resort, so it takes any end.
 fn suits(end: End, ornament: Ornament, ends: [End]) -> Bool {
   match ornament {
     :crown | :brackets => false
+    :sprig => true
     :tendril => end.root == :letter
     _ if ornament.is_paired => has_twin(end, ends) and end.pose.place.x > 0.0
     else => not has_twin(end, ends)
@@ -81,6 +83,7 @@ fn finished(sketch: Sketch, finish: Finish, edit dice: Dice) -> List<Vector> {
   match finish {
     :curl => curled(heart, sketch.curl_radius, sketch.spins.1, edit dice)
     :trail => wound_up(heart, 1.0, 0.0, sketch.spins.1, edit dice)
+    :flick => wound_up(heart, 0.4, 0.0, sketch.spins.1, edit dice)
     :turnabout => {
       pose = pose_at_end(heart)
       inward = sketch.outward.cross(toward(pose.heading)).sign()

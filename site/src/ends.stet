@@ -1,5 +1,6 @@
 // Finds the stroke ends that a flourish could carry on from.
 import ./dots { Dot, Move }
+import ./ranks { Rank }
 import ./signature { Root, Signature }
 import ./sweeps { Pose }
 import ./vector { Vector, toward }
@@ -57,3 +58,15 @@ fn has_room(end: End, signature: Signature) -> Bool {
     stroke => stroke.dots.all(dot => vector.of_dot(dot).distance_to(ahead) > 12.0)
   )
 }
+
+// Whether a flourish of this rank begins at an end of the handwriting, or of a humbler flourish.
+pub fn is_extended_at(rank: Rank, signature: Signature) -> Bool {
+  signature.flourishes.any(flourish => {
+    start = flourish.dots.first() else return false
+    flourish.rank == rank
+      and (signature.strokes.any(it => is_end_of(it.dots, start))
+        or signature.flourishes.any(it => Int(it.rank) < Int(rank) and is_end_of(it.dots, start)))
+  })
+}
+
+fn is_end_of(line: [Dot], dot: Dot) -> Bool { line.first() == dot or line.last() == dot }

@@ -30,10 +30,12 @@ pub fn Judge.note(edit self, line: [Vector]) {
   @moment += moment
 }
 
-// Lower is better. A spiral is only a grace note, so it's left out unless it has plenty of room.
+// Lower is better. Most spirals are only grace notes, and are left out unless they have plenty of
+// room. A sprig is a signing's last chance of carrying on from an end.
 pub fn Judge.cost_of(self, draft: Draft) -> F64? {
   crowding = draft.lines.sum(line => @crowding(line, draft.root != :apart))
-  if draft.ornament.figure == :spiral and crowding > most_crowding(draft) { return none }
+  is_grace_note = draft.ornament.figure == :spiral and draft.ornament != :sprig
+  if is_grace_note and crowding > most_crowding(draft) { return none }
   walled_in = if draft.ornament.loose == :neither {
     0.0
   } else {

@@ -25,5 +25,5 @@ test "a line that's to be carried on shouldn't stop just short of other ink" {
   judge.note([at(4.0, 3.0), at(4.0, 7.0)])
   (left, right) = (at(-3.0, 5.0), at(3.0, 5.0))
   expect judge.cost(:garland, right, left) + 0.5 < judge.cost(:garland, left, right)
-  expect judge.cost(:paraph, right, left).is_near(judge.cost(:paraph, left, right), 0.001)
+  expect judge.cost(:wings, right, left).is_near(judge.cost(:wings, left, right), 0.001)
 }

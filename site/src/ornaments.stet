@@ -2,18 +2,20 @@
 import ./ranks { Rank }
 import ./signature { Figure, Loose }
 
-// A line finishes by winding up into a curl, by turning about in a loop, or by just trailing off.
-pub type Finish = curl | turnabout | trail
+// A line finishes by winding up into a curl, by turning about in a loop, by trailing off, or with
+// just a flick.
+pub type Finish = curl | turnabout | trail | flick
 
 // An ornament that's paired comes with its mirror image.
 pub table Ornament | figure: Figure | finish: Finish | loose: Loose | is_paired: Bool {
   tendril          | :spiral        | :curl          | :neither     | false
   finial           | :spiral        | :curl          | :neither     | false
+  sprig            | :spiral        | :curl          | :neither     | false
   volutes          | :spiral        | :curl          | :neither     | true
   underline        | :underline     | :turnabout     | :last        | false
   canopy           | :swash         | :turnabout     | :last        | false
   garland          | :garland       | :trail         | :last        | false
-  paraph           | :knot          | :curl          | :neither     | false
+  paraph           | :knot          | :flick         | :last        | false
   flanks           | :ribbon        | :trail         | :last        | true
   skirts           | :loop          | :trail         | :last        | true
   crown            | :crown         | :trail         | :both        | false
@@ -21,7 +23,6 @@ pub table Ornament | figure: Figure | finish: Finish | loose: Loose | is_paired:
   brackets         | :scroll        | :curl          | :neither     | true
 }
 
-// Each rank leaves a loose end or two for a later one to carry on.
 pub fn due_to(rank: Rank) -> List<Ornament> {
   match rank {
     :plain => []
@@ -29,14 +30,14 @@ pub fn due_to(rank: Rank) -> List<Ornament> {
     :notary => [:canopy, :tendril]
     :alderman => [:garland, :tendril]
     :knight => [:paraph, :tendril]
-    :baron => [:finial, :flanks]
+    :baron => [:finial, :finial, :flanks]
     :duke => [:volutes, :skirts]
     :monarch => [:volutes, :crown]
     :emperor => [:wings, :brackets, :volutes]
   }
 }
 
-// No signing relies on an end being left over from long ago, since each leaves a new one.
+// Each rank is due an ornament with a loose end, for the next one to carry on.
 claim every rank: Rank {
   rank == :plain or rank == :emperor or due_to(rank).any(it => it.loose != :neither)
 }

@@ -38,19 +38,45 @@ pub fn sign_as(edit signature: Signature, rank: Rank, seed: Int) -> List<Rejecti
 
   if signature.bodies.is_empty() { return [] }
 
-  frame = Frame(signature)
-  var scribe = Scribe { rank, frame, judge: Judge(signature, frame), dice: Dice(seed) }
-  for ornament in ornaments.due_to(rank) { scribe.add_best(ornament, edit signature) }
+  unsigned = copy signature
+  var scribe = Scribe(signature, rank, seed)
+  scribe.add_all_due(edit signature)
 
-  // If the rank's own ornaments all had to stand apart, any free end will do for a spiral.
-  if not signature.flourishes.any(it => it.rank == rank and it.root != :apart) {
-    scribe.add_best(:finial, edit signature)
+  // If the rank's own ornaments all had to stand apart, a free end gets a spiral.
+  if not ends.is_extended_at(rank, signature) { scribe.add_best(:finial, edit signature) }
+
+  // If they left no room for one, the spiral goes first, however cramped it has to be.
+  if not ends.is_extended_at(rank, signature) and not scribe.ends.is_empty() {
+    signature = unsigned
+    scribe = Scribe(signature, rank, seed)
+    scribe.add_best(:sprig, edit signature)
+    scribe.add_all_due(edit signature)
   }
 
   scribe.rejections
 }
 
-type Scribe { rank: Rank, frame: Frame, judge: Judge, dice: Dice, rejections: List<Rejection> = [] }
+// `ends` are those that were free before this signing. Its own are left for the next.
+type Scribe {
+  rank: Rank,
+  frame: Frame,
+  judge: Judge,
+  ends: List<End>,
+  dice: Dice,
+  rejections: List<Rejection> = [],
+}
+
+fn Scribe.new(signature: Signature, rank: Rank, seed: Int) -> Scribe {
+  frame = Frame(signature)
+  judge = Judge(signature, frame)
+  Scribe { rank, frame, judge, ends: ends.free_ends(signature), dice: Dice(seed) }
+}
+
+fn Scribe.add_all_due(edit self, edit signature: Signature) {
+  claim @rank == old @rank and has_grown(signature, old signature, @rank)
+
+  for ornament in ornaments.due_to(@rank) { @add_best(ornament, edit signature) }
+}
 
 fn Scribe.add_best(edit self, ornament: Ornament, edit signature: Signature) {
   claim @rank == old @rank and has_grown(signature, old signature, @rank)
@@ -83,7 +109,9 @@ fn Scribe.best_allowed(
 // The best come first.
 fn Scribe.drafts_of(edit self, ornament: Ornament, signature: Signature) -> List<Draft> {
   attempts = if ornament.figure == :spiral { 120 } else { 360 }
-  free = ends.free_ends(signature).map(end => End { ..end, pose: @frame.pose_of(end.pose) })
+  free = ends.free_ends(signature)
+    .filter(end => @ends.has(end))
+    .map(end => End { ..end, pose: @frame.pose_of(end.pose) })
   var judged = List<(F64, Draft)>()
   for _ in 0..attempts {
     draft = drafts.attempt(ornament, @frame.span, free, @judge.space, edit @dice) else continue

@@ -17,7 +17,7 @@ const down = at(0.0, 1.0)
 // A spiral has no sketch, since it grows straight from a free end. A pair's is of the right half.
 pub fn of(ornament: Ornament, span: F64, edit dice: Dice) -> Sketch? {
   match ornament {
-    :tendril | :finial | :volutes => none
+    :tendril | :finial | :sprig | :volutes => none
     :underline => swash(down, span, edit dice)
     :canopy => swash(up, span, edit dice)
     :garland => garland(span, edit dice)
