@@ -1,7 +1,7 @@
 // A slow, plain check of the brief's rules. It works in floats and angles, and shares no code with
 // the Signature's own checks.
 import ./baseline
-import ./signature { Flourish, Signature }
+import ./signature { Flourish, Signature, Stroke }
 import ./vector { Vector, at }
 
 data Piece { from: Vector, to: Vector }
@@ -36,6 +36,13 @@ pub fn blots(signature: Signature) -> Int {
 
 fn is_thick(piece: Piece, slant: F64) -> Bool {
   ((piece.to - piece.from).angle() - slant).sin().abs() > 0.5001
+}
+
+// How many times a flourish runs across a stroke, however thin they are.
+pub fn crossings(stroke: Stroke, signature: Signature) -> Int {
+  written = pieces_of(stroke.dots.map(vector.of_dot))
+  added = signature.flourishes.flat_map(it => pieces_of(it.dots.map(vector.of_dot)))
+  added.sum(piece => written.count(other => intersect(piece, other)))
 }
 
 // How many times the nib's middle or a corner of it is inside a body while drawing a flourish.

@@ -79,6 +79,21 @@ test "a printed name has an end to carry on at every later rank, in any hand" {
   _ = crowned(hands.signature_of(hand.print(name).strokes), 5)
 }
 
+test "Li's clerk begins a flourish at the end of a stroke, and none runs across the i" {
+  written = hands.signature_of(hands.li())
+  var signature = copy written
+  _ = sign(edit signature, each(1..=5))
+  expect not inspector.extensions(written, signature).is_empty()
+  expect inspector.crossings(signature.strokes[1], signature) == 0
+}
+
+test "short printed names are carried on from the handwriting, and then at every rank" {
+  set_time_limit(120s)
+  name = each("Ed", "Bill", "Kit", "Al", "Anna", "Will Hall")
+  written = hands.signature_of(alphabet.plain.print(name).strokes)
+  expect inspector.extensions(written, crowned(written, 1)).any(it => it.rank == :clerk)
+}
+
 test "no flourish may be drawn through the i of Li, or between it and the L" {
   signature = hands.signature_of(hands.li())
   for line in [[(490.0, 322.0), (570.0, 266.0)], [(450.0, 290.0), (500.0, 290.0)]] {
