@@ -82,8 +82,11 @@ const scale = 6.4
 const lean = 0.24
 const baseline = 360.0
 
-pub fn Sample.strokes(self) -> List<Stroke> {
-  letters = @title.chars.list().map(letter)
+pub fn Sample.strokes(self) -> List<Stroke> { joined_up(@title) }
+
+// Any letter that the samples don't use comes out as a space.
+pub fn joined_up(name: Str) -> List<Stroke> {
+  letters = name.chars.list().map(letter)
   var left = (pen.pad_width - letters.sum(letter => letter.width) * scale) / 2.0
   var joined = List<List<Vector>>(), lifted = List<List<Vector>>()
   for each in letters {

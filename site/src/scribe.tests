@@ -1,4 +1,5 @@
 import ./alphabet { Hand }
+import ./crowd { Script }
 import ./hands
 import ./inspector
 import ./samples { Sample }
@@ -92,6 +93,27 @@ test "short printed names are carried on from the handwriting, and then at every
   name = each("Ed", "Bill", "Kit", "Al", "Anna", "Will Hall")
   written = hands.signature_of(alphabet.plain.print(name).strokes)
   expect inspector.extensions(written, crowned(written, 1)).any(it => it.rank == :clerk)
+}
+
+// `crowned` allows no later rank to miss, so the clerk's is the rate for all eight.
+test "at most one ordinary name in twenty has a clerk who extends no end of the handwriting" {
+  set_time_limit(120s)
+  script = each(Script.all)
+  var missed = 0
+  for number in 0..160 {
+    written = crowd.member(script, number)
+    var signature = copy written
+    _ = sign(edit signature, number)
+    if inspector.extensions(written, signature).is_empty() { missed += 1 }
+  }
+
+  expect missed <= 160 / 20
+}
+
+test "ordinary names, printed or joined, rise to emperor" {
+  set_time_limit(120s)
+  number = 7 * each(0..12)
+  _ = crowned(crowd.member(each(Script.all), number), number)
 }
 
 test "no flourish may be drawn through the i of Li, or between it and the L" {
