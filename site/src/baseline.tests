@@ -63,10 +63,15 @@ fn furthest_outside(places: [Vector], bodies: [Body]) -> F64 {
   distances.max() else panic("there are no small letters")
 }
 
+// The bodies that flourishes keep out of with the broadest nib, which cuts the largest notches.
+fn guarded(strokes: [Stroke]) -> List<Body> {
+  hands.signature_of(strokes, breadth: 19, degrees: 45).bodies
+}
+
 // Whether a small letter sticks out of the bodies by more than a quarter of its height.
 fn is_missed(name: Str, hand: Hand) -> Bool {
   printed = hand.print(name)
-  furthest_outside(printed.small, bodies_of(printed.strokes)) > hand.size / 4.0
+  furthest_outside(printed.small, guarded(printed.strokes)) > hand.size / 4.0
 }
 
 test "the foot of an L that lies along the slope isn't taken for the body" {
@@ -123,7 +128,7 @@ test "a short line has a body too, above or below a longer one" {
     for second in ["i", "Ed", "Kit", "William"] {
       upper = Hand { ..hand, baseline: 200.0 }.print(first)
       lower = Hand { ..hand, baseline: 200.0 + 3.0 * hand.size }.print(second)
-      bodies = bodies_of(upper.strokes + lower.strokes)
+      bodies = guarded(upper.strokes + lower.strokes)
       expect furthest_outside(upper.small + lower.small, bodies) <= hand.size / 4.0
     }
   }
@@ -158,7 +163,7 @@ test "a short name has a body wherever it stands, over or under a joined-up one"
   for name in ["i", "Li", "Jo", "Ty", "Ed", "Al", "Kit"] {
     for middle in [380.0, 440.0, 500.0, 560.0, 620.0] {
       short = Hand { size: 32.0, middle, baseline }.print(name)
-      expect furthest_outside(short.small, bodies_of(joined + short.strokes)) <= 8.0
+      expect furthest_outside(short.small, guarded(joined + short.strokes)) <= 8.0
     }
   }
 }
@@ -185,7 +190,7 @@ test "two words both have their small letters in a body, however far out of line
     for second in ["Moore", "Ed", "Smith", "Green"] {
       left = Hand { size: 32.0, middle: 280.0 }.print(first)
       right = Hand { size: 32.0, middle: 600.0, baseline: 350.0 + drop }.print(second)
-      bodies = bodies_of(left.strokes + right.strokes)
+      bodies = guarded(left.strokes + right.strokes)
       expect furthest_outside(left.small + right.small, bodies) <= 8.0
     }
   }

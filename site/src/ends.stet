@@ -1,26 +1,23 @@
 // Finds the stroke ends that a flourish could carry on from.
 import ./dots { Dot, Move }
 import ./ranks { Rank }
-import ./signature { Root, Signature }
+import ./signature { Root, Signature, Stroke }
 import ./sweeps { Pose }
 import ./vector { Vector, toward }
 
 // The pose faces the way that the pen would go on. It has a spin if it's a flourish's that has
 // begun to curl, which is 1 for clockwise and -1 for the other way.
-pub data End { pose: Pose, spin: F64?, root: Root }
+pub data End { dot: Dot, pose: Pose, spin: F64?, root: Root }
 
 // A stroke with fewer dots than this is the dot of an i, or a comma.
 const least_dots = 10
 
+// A flourish needs this many points of paper outside the main body to set off on.
+pub const least_run = 8.0
+
 // An end is free if it's outside the main body, has open paper ahead, and hasn't been used.
 pub fn free_ends(signature: Signature) -> List<End> {
-  var ends = List<End>()
-  for stroke in signature.strokes {
-    if stroke.dots.size < least_dots { continue }
-    ends.push(end_of(stroke.dots.reversed(), :letter))
-    ends.push(end_of(stroke.dots, :letter))
-  }
-
+  var ends = written_ends(signature.strokes)
   for flourish in signature.flourishes {
     if flourish.dots.size < least_dots { continue }
     if flourish.loose == :both { ends.push(end_of(flourish.dots.reversed(), :flourish)) }
@@ -28,22 +25,45 @@ pub fn free_ends(signature: Signature) -> List<End> {
   }
 
   ends.filter(
-    end => is_outside(end, signature) and is_unused(end, signature) and has_room(end, signature)
+    end => is_outside(end, signature)
+      and is_unused(end, signature)
+      and has_room(end, signature.strokes)
   )
+}
+
+// Both ends of each stroke, whether or not they're free.
+pub fn written_ends(strokes: [Stroke]) -> List<End> {
+  claim every end in result {
+    any stroke in strokes { is_end_of(stroke.dots, end.dot) }
+  }
+
+  var ends = List<End>()
+  for stroke in strokes {
+    if stroke.dots.size < least_dots { continue }
+    ends.push(end_of(stroke.dots.reversed(), :letter))
+    ends.push(end_of(stroke.dots, :letter))
+  }
+
+  ends
 }
 
 fn end_of(dots: [Dot], root: Root) -> End {
   tail = dots[dots.size - least_dots..].map(vector.of_dot)
   pose = sweeps.pose_at_end([tail[least_dots - 3], tail[least_dots - 1]])
   turn = sweeps.within_half_turn(pose.heading - (tail[2] - tail[0]).angle())
-  End { pose, spin: if root == :flourish and turn.abs() > 0.15 { turn.sign() } else { none }, root }
+  spin: F64? = if root == :flourish and turn.abs() > 0.15 { turn.sign() } else { none }
+  End { dot: dots[dots.size - 1], pose, spin, root }
 }
 
 fn End.ahead(self, distance: F64) -> Vector { @pose.place + toward(@pose.heading) * distance }
 
+// The pen's way straight on from the end, for this many points.
+pub fn End.onward(self, distance: F64) -> Move {
+  Move { from: @dot, to: @ahead(distance).to_dot() }
+}
+
 fn is_outside(end: End, signature: Signature) -> Bool {
-  onward = Move { from: end.pose.place.to_dot(), to: end.ahead(8.0).to_dot() }
-  signature.bodies.all(body => body.is_clear_of(onward, signature.nib))
+  signature.bodies.all(body => body.is_clear_of(end.onward(least_run), signature.nib))
 }
 
 // The twin of a flourish begins within a rounding of its end, and not always at the very dot.
@@ -52,11 +72,9 @@ fn is_unused(end: End, signature: Signature) -> Bool {
   starts.all(start => vector.of_dot(start).distance_to(end.pose.place) > 1.0)
 }
 
-fn has_room(end: End, signature: Signature) -> Bool {
+pub fn has_room(end: End, strokes: [Stroke]) -> Bool {
   ahead = end.ahead(14.0)
-  signature.strokes.all(
-    stroke => stroke.dots.all(dot => vector.of_dot(dot).distance_to(ahead) > 12.0)
-  )
+  strokes.all(stroke => stroke.dots.all(dot => vector.of_dot(dot).distance_to(ahead) > 12.0))
 }
 
 // Whether a flourish of this rank begins at an end of the handwriting, or of a humbler flourish.
@@ -69,4 +87,4 @@ pub fn is_extended_at(rank: Rank, signature: Signature) -> Bool {
   })
 }
 
-fn is_end_of(line: [Dot], dot: Dot) -> Bool { line.first() == dot or line.last() == dot }
+pub fn is_end_of(line: [Dot], dot: Dot) -> Bool { line.first() == dot or line.last() == dot }

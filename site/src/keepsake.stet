@@ -1,7 +1,7 @@
 // What the browser keeps between visits. Anyone could have edited it, so it's plain data, and each
 // flourish has to pass the rules again on its way back in.
 import json { Json }
-import ./baseline
+import ./notches
 import ./signature { Flourish, Signature, Stroke, accepts_the_next, is_begun_as }
 import ./stationery { Cut, Inkwell }
 
@@ -26,7 +26,7 @@ spec fn Keepsake.is_of(self, original: Signature) -> Bool {
   @cut.nib() == original.nib
     and @strokes == original.strokes
     and @flourishes == original.flourishes
-    and original.bodies == baseline.bodies_of(@strokes)
+    and original.bodies == notches.notched_bodies(@strokes, original.nib)
     and not @strokes.is_empty()
     and (every stroke in @strokes { stroke.dots.size > 1 })
 }

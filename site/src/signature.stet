@@ -1,9 +1,9 @@
 // The brief's rules. Other files can't write a Signature's fields, and `add` is the only way to
 // give it a flourish, so whatever proposes them needs no trust.
-import ./baseline
 import ./body { Body }
 import ./dots { Dot, Move, move_to }
 import ./nib { Nib }
+import ./notches
 import ./ranks { Rank }
 
 // What the pen wrote between touching the paper and leaving it.
@@ -112,9 +112,9 @@ fn ends_thickly_at(line: [Dot], dot: Dot, nib: Nib) -> Bool {
 // The bodies are found here, so that no caller can hand in those of some other handwriting.
 pub fn Signature.new(nib: Nib, take strokes: List<Stroke>) -> Signature {
   claim result.nib == nib and result.strokes == strokes and result.flourishes.is_empty()
-  claim result.bodies == baseline.bodies_of(strokes)
+  claim result.bodies == notches.notched_bodies(strokes, nib)
 
-  bodies = baseline.bodies_of(strokes)
+  bodies = notches.notched_bodies(strokes, nib)
   Signature { nib, strokes, bodies, flourishes: [] }
 }
 

@@ -10,6 +10,9 @@ const most_drawn = 4
 
 live free_ends = ends.free_ends(desk.work)
 
+// Each line of writing has one baseline, however many parts its body is in.
+live lines = baseline.bodies_of(desk.work.strokes)
+
 fn points(places: [Vector]) -> Text {
   places.map(place => "{place.x.to_fixed(1)},{place.y.to_fixed(1)}").join(" ")
 }
@@ -18,9 +21,10 @@ fn points(places: [Vector]) -> Text {
 pub view Markings() {
   <g class="markings">
     for i, body in desk.work.bodies key i {
-      corners = baseline.corners(body)
-      <polygon class="body" points={points(corners)}/>
-      <polyline class="baseline" points={points(corners[2..])}/>
+      <polygon class="body" points={points(baseline.corners(body))}/>
+    }
+    for i, line in @lines key i {
+      <polyline class="baseline" points={points(baseline.corners(line)[2..])}/>
     }
     for i, rejection in desk.rejections[..min(most_drawn, desk.rejections.size)] key i {
       <polyline class="rejected" points={points(rejection.dots.map(vector.of_dot))}/>

@@ -1,5 +1,5 @@
 import test_tabs { BrowserTab, css }
-import ./helpers { open_desk, sign }
+import ./helpers { open_desk, sign, write }
 
 with test_tabs
 
@@ -23,6 +23,14 @@ test "the working marks the line that Amelia stands on, and the three free ends"
   across =
     List.filled_by(3, i => numbers(tab, ".markings circle:nth-of-type({i + 1})", "cx")[0].round())
   expect across == [193.0, 791.0, 371.0]
+}
+
+test "a body with notches still has one baseline, and the ends in the notches are free" {
+  tab = open_desk()
+  for x in [400.0, 450.0, 500.0] { write(tab, [(x, 250.0), (x, 350.0)]) }
+  tab.click("Show the scribe's working")
+  expect tab.texts(css(".legend li")) == ["Main body", "Baseline", "4 free ends"]
+  expect tab.count(css(".markings .body")) == 3 and tab.count(css(".markings .baseline")) == 1
 }
 
 test "rejected drafts are drawn and counted, until the signing is undone" {
