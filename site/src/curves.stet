@@ -46,3 +46,9 @@ pub fn bezier(from: Vector, pull: Vector, push: Vector, to: Vector) -> List<Vect
     from * (s * s * s) + pull * (3.0 * s * s * t) + push * (3.0 * s * t * t) + to * (t * t * t)
   })
 }
+
+pub fn length_of(curve: [Vector]) -> F64 {
+  var length = 0.0
+  for i in 1..curve.size { length += curve[i].distance_to(curve[i - 1]) }
+  length
+}

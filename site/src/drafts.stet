@@ -1,4 +1,5 @@
 // Works a sketch up into whole lines: finishes its ends, finds it room, and joins it to a free end.
+import ./curves
 import ./dice { Dice }
 import ./ends { End }
 import ./figures { mirrored, shifted }
@@ -11,6 +12,13 @@ import ./vector { Vector, at, toward }
 
 // `strain` is how far the pen had to go out of its way, and how awkwardly it had to turn.
 pub data Draft { ornament: Ornament, root: Root, lines: List<List<Vector>>, strain: F64 }
+
+// A lead takes the pen from a free end to an ornament. If it were a greater share of the name's
+// span it would look like a bare connecting line, and if it bent more sharply it would have a
+// corner.
+const longest_lead = 0.9
+const sharpest_bend = 3.5
+const join_step = 0.06
 
 // One attempt at an ornament, which may come to nothing.
 pub fn attempt(
@@ -28,7 +36,7 @@ pub fn attempt(
   within_reach =
     usable.filter(end => end.root == :letter or end.pose.place.dot(sketch.outward) > 0.0)
   if dice.chance(0.85) and dice.one_of(within_reach) is some(end) {
-    return joined(end, line, ornament, sketch.outward, space, edit dice)
+    return joined(end, line, ornament, sketch.outward, span, space, edit dice)
   }
 
   whole = begun(line, sketch, ornament, edit dice)
@@ -64,7 +72,7 @@ fn draft(root: Root, take line: List<Vector>, ornament: Ornament, strain: F64) -
 }
 
 // An end that has already begun to curl just winds on. A larger spiral is the less strained.
-fn spiral(end: End, ornament: Ornament, edit dice: Dice) -> Draft {
+fn spiral(end: End, ornament: Ornament, edit dice: Dice) -> Draft? {
   largest = if ornament.is_paired { 1.15 } else { 0.95 }
   radius = largest * dice.between(0.3, 1.0)
   turns = dice.between(0.7, 1.0) + radius
@@ -75,7 +83,9 @@ fn spiral(end: End, ornament: Ornament, edit dice: Dice) -> Draft {
     Curl { reach, bow, radius, turns, spin: dice.sign() }
   }
 
-  draft(end.root, [end.pose.place] + curl.drawn_from(end.pose), ornament, 4.0 * (largest - radius))
+  line = [end.pose.place] + curl.drawn_from(end.pose)
+  if has_corner(end, line[..20]) { return none }
+  draft(end.root, line, ornament, 4.0 * (largest - radius))
 }
 
 fn finished(sketch: Sketch, finish: Finish, edit dice: Dice) -> List<Vector> {
@@ -119,6 +129,7 @@ fn joined(
   line: [Vector],
   ornament: Ornament,
   outward: Vector,
+  span: F64,
   space: Space,
   edit dice: Dice,
 ) -> Draft? {
@@ -133,8 +144,20 @@ fn joined(
 
   placed = shifted(line, shift)
   lead = [end.pose.place] + try sweeps.swing(end.pose, Pose { place: placed[0], heading })
+  way = lead + placed[..1]
+  if curves.length_of(way) > longest_lead * span or has_corner(end, way) { return none }
   strain = straying(shift, outward) + awkwardness(lead + placed[..4])
   draft(end.root, lead + placed, ornament, strain)
+}
+
+fn has_corner(end: End, lead: [Vector]) -> Bool {
+  before = end.pose.place - toward(end.pose.heading) * join_step
+  places = [before] + curves.evenly_spaced(lead, join_step)
+  for i in 1..places.size - 1 {
+    if bend_at(places, i).abs() > sharpest_bend { return true }
+  }
+
+  false
 }
 
 // How far the line has to slide to be clear of all ink, and for its twin to be, if it has one.

@@ -66,6 +66,24 @@ pub fn extensions(before: Signature, after: Signature) -> List<Flourish> {
   after.flourishes[before.flourishes.size..].filter(it => tips.has(it.dots[0]))
 }
 
+// How many degrees the pen turns by as it goes from an earlier line into a flourish, or at any of
+// the flourish's next few dots. Where two lines end together, it's from the one that suits it best.
+pub fn sharpest_turn_into(flourish: Flourish, before: Signature) -> F64 {
+  lines = before.strokes.map(it => it.dots) + before.flourishes.map(it => it.dots)
+  tails = (lines + lines.map(dots => dots.reversed())).filter(it => it.last() == flourish.dots[0])
+  turns = tails.filter_map(tail => {
+    way = pieces_of(([tail[tail.size - 2]] + flourish.dots[..8]).map(vector.of_dot))
+    List.filled_by(way.size - 1, i => degrees_between(way[i], way[i + 1])).max()
+  })
+
+  turns.min() else panic("it begins at no end")
+}
+
+fn degrees_between(a: Piece, b: Piece) -> F64 {
+  (run, other_run) = (a.to - a.from, b.to - b.from)
+  run.cross(other_run).atan2(run.dot(other_run)).abs().to_degrees()
+}
+
 // The corners of each closed shape in the data of an SVG path.
 pub fn shapes_in(path: Str) -> List<List<Vector>> {
   shapes = path.split('Z').list().filter(shape => not shape.is_blank())

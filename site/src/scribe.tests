@@ -17,9 +17,9 @@ fn crowned(take signature: Signature, seed: Int) -> Signature {
     expect signature.flourishes_at(before.rank()) == before.flourishes
 
     // The handwriting may have no free end, but after that the scribe has its own to carry on.
-    if rank != :clerk {
-      expect not inspector.extensions(before, signature).is_empty()
-    }
+    extensions = inspector.extensions(before, signature)
+    expect rank == :clerk or not extensions.is_empty()
+    for flourish in extensions { expect inspector.sharpest_turn_into(flourish, before) < 22.0 }
   }
 
   expect inspector.blots(signature) == 0 and inspector.trespasses(signature) == 0
