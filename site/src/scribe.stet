@@ -1,14 +1,14 @@
 // Signs a name at its next rank. The scribe only proposes: it drafts each ornament many times, and
 // offers the drafts to the Signature, best first, until one is accepted.
 import ./dice { Dice }
-import ./dots { Dot }
+import ./dots { Dot, move_to }
 import ./drafts { Draft }
 import ./ends { End }
 import ./frame { Frame }
 import ./judge { Judge }
 import ./ornaments { Ornament }
 import ./ranks { Rank }
-import ./signature { Flourish, Objection, Root, Signature }
+import ./signature { Flourish, Objection, Root, Signature, Stroke }
 
 // A draft that looked better than the one that was kept, but broke a rule.
 pub data Rejection { dots: List<Dot>, objection: Objection }
@@ -99,11 +99,30 @@ fn Scribe.best_allowed(
     lines = draft.lines.map(line => @frame.dots_of(line))
     rejected =
       lines.filter_map(dots => Rejection { dots, objection: try signature.objection_to(dots) })
-    rejection = rejected.first() else return lines.map(dots => (draft.root, dots))
-    @rejections.push(rejection)
+    if rejected.first() is some(rejection) {
+      @rejections.push(rejection)
+    } else if not lines.any(dots => runs_across(dots, signature.strokes)) {
+      return lines.map(dots => (draft.root, dots))
+    }
   }
 
   []
+}
+
+// The rules let thin and thick cross anywhere outside the body. But that may be on the tip of a
+// small letter, so the scribe touches the handwriting only at the end that it sets off from.
+fn runs_across(dots: [Dot], strokes: [Stroke]) -> Bool {
+  for stroke in strokes {
+    first_move = if ends.is_end_of(stroke.dots, dots[0]) { 2 } else { 1 }
+    for over in 1..stroke.dots.size {
+      under = move_to(stroke.dots, over)
+      for at in first_move..dots.size {
+        if move_to(dots, at).meets(under) { return true }
+      }
+    }
+  }
+
+  false
 }
 
 // The best come first.

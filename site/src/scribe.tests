@@ -23,6 +23,7 @@ fn crowned(take signature: Signature, seed: Int) -> Signature {
   }
 
   expect inspector.blots(signature) == 0 and inspector.trespasses(signature) == 0
+  for stroke in signature.strokes { expect inspector.crossings(stroke, signature) == 0 }
   signature
 }
 
@@ -121,6 +122,15 @@ test "no flourish may be drawn through the i of Li, or between it and the L" {
   for line in [[(490.0, 322.0), (570.0, 266.0)], [(450.0, 290.0), (500.0, 290.0)]] {
     expect signature.objection_to(hands.through(line).dots) == :enters_the_letters
   }
+}
+
+test "the scribe draws nothing across the tip of a last letter, though the rules allow it" {
+  // The tail of Amelia's last a runs from the body's edge at 775 to (791, 341).
+  signature = hands.signature_of(Sample.amelia.strokes())
+  across = hands.through([(784.0, 343.0), (800.0, 365.0)]).dots
+  onward = hands.through([(791.0, 340.8), (820.0, 310.0)]).dots
+  expect signature.objection_to(across) is none and runs_across(across, signature.strokes)
+  expect not runs_across(onward, signature.strokes)
 }
 
 test "the rules hold for the narrowest and the broadest nib, at either extreme of slant" {
