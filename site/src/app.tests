@@ -30,6 +30,18 @@ test "each signing adds to the picture, and leaves all that was there exactly as
   expect tab.is_disabled("There is no one grander")
 }
 
+test "a sample name finds a free end at every rank" {
+  set_time_limit(120s)
+  tab = open_desk()
+  tab.click(each("Amelia", "Henry", "Lady Jane"))
+  for _ in 0..8 {
+    tab.click(css(".sign"))
+    expect tab.has_text(css(".added"), "Added") and not tab.has_text(css(".added"), "no free end")
+  }
+
+  expect tab.texts(css(".standing h2")) == ["Emperor"]
+}
+
 test "the pen is seen drawing, and a second press doesn't have to wait for it" {
   tab = open_desk()
   tab.click("Amelia")

@@ -1,6 +1,7 @@
 import gzip
 import json
 import test_tabs { BrowserTab, css, open_blank_tab, wait }
+import ./alphabet
 import ./hands
 import ./helpers { shapes }
 import ./outline
@@ -71,4 +72,20 @@ test "an emperor that an earlier version saved comes back with every stroke and 
   expect shapes(tab, ".camera .stroke") == before.strokes.map(it => outline.of_stroke(it.dots, nib))
   expect shapes(tab, ".camera .flourish")
     == before.flourishes.map(it => outline.of_flourish(it, nib, it.dots.size))
+}
+
+test "a lone O becomes a clerk, and the page says that it found no free end while that's so" {
+  tab = open_with(json.encode(Keepsake { strokes: alphabet.plain.print("O").strokes }))
+  tab.set_frame_rate(4)
+  said: List<Text> = ["Added an underline, but found no free end."]
+  tab.click("Sign as a Clerk")
+  expect tab.texts(css(".standing h2")) == ["Clerk"] and tab.texts(css(".added")) == said
+  tab.click("Try other flourishes")
+  expect tab.texts(css(".added")) == said
+  tab.click("Sign as a Notary")
+  expect not tab.has_text(css(".added"), "no free end")
+  tab.click("Undo")
+  expect tab.texts(css(".added")) == said
+  tab.reload()
+  expect tab.texts(css(".added")) == said
 }

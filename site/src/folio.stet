@@ -1,11 +1,13 @@
 // The signature that's being worked on, and its earlier states. Other files can't write the field,
 // so these methods are all that can happen to it.
 import extra/undo { History }
+import ./ends { is_end_of }
 import ./keepsake { Keepsake }
 import ./nib { Nib }
 import ./ranks { Rank }
 import ./scribe { Rejection, has_grown }
 import ./signature { Signature, Stroke }
+import ./wording
 
 pub type Folio { pub readonly signature: Signature, history: History<Signature> }
   // However a Folio was made, it has room for every step, so Undo forgets none.
@@ -32,6 +34,20 @@ spec fn keeps_flourishes(now: Signature, before: Signature, up_to: Rank) -> Bool
   every i, flourish in before.flourishes {
     if Int(flourish.rank) <= Int(up_to) { now.flourishes.get(i) == flourish }
   }
+}
+
+// A flourish of the latest signing begins at an end that was there before the press, or else the
+// page's line about that signing says that it found none.
+spec fn extends_or_owns_up(now: Signature, before: Signature) -> Bool {
+  wording.latest_signing(now).ends_with(wording.no_free_end)
+    or (any flourish in now.flourishes {
+      flourish.rank == now.rank()
+        and not flourish.dots.is_empty()
+        and ((any stroke in before.strokes { is_end_of(stroke.dots, flourish.dots[0]) })
+          or (any earlier in before.flourishes {
+            Int(earlier.rank) < Int(flourish.rank) and is_end_of(earlier.dots, flourish.dots[0])
+          }))
+    })
 }
 
 // After a reload, the signings can still be undone one by one.
@@ -85,6 +101,8 @@ pub fn Folio.sign(edit self, seed: Int) -> List<Rejection>? {
     @signature.rank() == (old @signature).rank().next()
   }
 
+  claim result is none or extends_or_owns_up(@signature, old @signature)
+
   @promote(@signature, try @signature.rank().next(), seed)
 }
 
@@ -101,6 +119,7 @@ pub fn Folio.try_another(edit self, seed: Int) -> List<Rejection>? {
   }
 
   claim if result is none { @signature == old @signature }
+  claim result is none or extends_or_owns_up(@signature, old @signature)
 
   rank = @signature.rank()
   if rank == :plain { return none }

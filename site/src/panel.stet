@@ -22,7 +22,7 @@ pub view Standing() {
         <p class="motto">{desk.rank.motto}</p>
         <p class="added">
           if desk.is_signed {
-            "Added {wording.latest_additions(desk.work)}."
+            {wording.latest_signing(desk.work)}
           } else {
             "Finish writing, and then sign."
           }

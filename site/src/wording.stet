@@ -1,8 +1,17 @@
 // What the page says about a signature.
+import ./ends
 import ./signature { Figure, Objection, Signature }
 
+pub const no_free_end = ", but found no free end."
+
+// This depends on the ink alone, so it's still right after an Undo or a reload.
+pub fn latest_signing(signature: Signature) -> Text {
+  ending = if ends.is_extended_at(signature.rank(), signature) { "." } else { no_free_end }
+  "Added {latest_additions(signature)}{ending}"
+}
+
 // Lists what the latest signing added, as in "a swash and two spirals".
-pub fn latest_additions(signature: Signature) -> Text {
+fn latest_additions(signature: Signature) -> Text {
   var counts = Map<Figure, Int>()
   for flourish in signature.flourishes {
     if flourish.rank == signature.rank() { counts.get_or_insert(flourish.figure, 0) += 1 }
