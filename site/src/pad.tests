@@ -120,3 +120,22 @@ test "whatever is pressed while the pen is down, its stroke is on the pad or one
   [left, top, right, bottom] = extent(second) else panic("a shape has four edges")
   expect ((left + right) / 2.0, (top + bottom) / 2.0) == (500.0, 300.0)
 }
+
+test "the mouse writes its L while a finger rests on the pad, and the finger leaves no dot" {
+  tab = open_tab("/")
+  tab.finger_down(role(:img, "Writing pad"), 700.0, 500.0)
+  write(tab, [(300.0, 200.0), (300.0, 350.0), (400.0, 350.0)])
+  tab.finger_up()
+  the_l: List<List<F64>> = [[294.0, 196.0, 406.0, 354.0]]
+  expect shapes(tab, ".camera .stroke").map(extent) == the_l
+  if each(false, true) {
+    tab.reload()
+  } else {
+    tab.click("Undo")
+    expect tab.count(css(".camera .stroke")) == 0 and tab.is_disabled("Undo")
+    tab.click("Redo")
+    expect tab.is_disabled("Redo")
+  }
+
+  expect shapes(tab, ".camera .stroke").map(extent) == the_l
+}
