@@ -1,4 +1,4 @@
-import test_tabs { css, open_tab, role }
+import test_tabs { BrowserTab, css, open_tab, role }
 import ./helpers { point, shape, shapes, write }
 
 with test_tabs
@@ -138,4 +138,60 @@ test "the mouse writes its L while a finger rests on the pad, and the finger lea
   }
 
   expect shapes(tab, ".camera .stroke").map(extent) == the_l
+}
+
+// Where the middle of each stroke is from left to right, in the order that they were written.
+fn middles(tab: BrowserTab) -> List<F64> {
+  shapes(tab, ".camera .stroke").map(extent).map(edges => (edges[0] + edges[2]) / 2.0)
+}
+
+test "however a finger's stroke and the mouse's overlap, only an unfinished finger mark is lost" {
+  set_time_limit(120s)
+
+  // Each goes down, moves and lifts. These are how many steps the finger is at the mouse's three.
+  down = each(0..=3)
+  moved = each(down..=3)
+  up = each(moved..=3)
+  tab = open_tab("/")
+  pad = role(:img, "Writing pad")
+  for step in 0..=3 {
+    if step == down {
+      point(tab, 300.0, 200.0)
+      tab.pointer_down()
+    }
+
+    if step == moved { point(tab, 300.0, 400.0) }
+    if step == up { tab.pointer_up() }
+    if step == 0 { tab.finger_down(pad, 700.0, 200.0) }
+    if step == 1 { tab.finger_move(pad, 700.0, 400.0) }
+    if step == 2 { tab.finger_up() }
+  }
+
+  kept: List<F64> = if up == 0 {
+    [300.0, 700.0]
+  } else if down == 3 {
+    [700.0, 300.0]
+  } else {
+    [300.0]
+  }
+
+  expect middles(tab) == kept
+  for _ in kept { tab.click("Undo") }
+  expect middles(tab).is_empty() and tab.is_disabled("Undo")
+  for _ in kept { tab.click("Redo") }
+  tab.reload()
+  expect middles(tab) == kept
+}
+
+test "a resting finger leaves no mark when the mouse presses a button instead" {
+  set_time_limit(120s)
+  tab = open_tab("/")
+  write(tab, [(300.0, 200.0), (300.0, 400.0)])
+  tab.finger_down(role(:img, "Writing pad"), 700.0, 500.0)
+  (control, way_back) =
+    each(("Sign as a Clerk", "Undo"), ("Fine", "Undo"), ("Undo", "Redo"), ("New name", "Undo"))
+  tab.click(control)
+  tab.finger_up()
+  tab.click(way_back)
+  expect middles(tab) == [300.0]
 }
