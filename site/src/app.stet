@@ -36,6 +36,7 @@ view Page() {
     class="dark"
     style.--letters={desk.inkwell.letters}
     style.--flourishes={desk.inkwell.flourishes}
+    on.pointerdown={desk.make_way_for(pad.kind_of(event))}
     on.keydown={if @listener.press(event, commands) is some(shortcut) { run(shortcut) }}
   >
     <header>

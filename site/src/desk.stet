@@ -2,8 +2,8 @@
 import storage
 import widgets/toasts
 import ./folio { Folio }
+import ./grip { Grip, Pointer }
 import ./keepsake { Keepsake }
-import ./pen { Trail }
 import ./picture
 import ./ranks { Rank }
 import ./samples { Sample }
@@ -16,7 +16,7 @@ live kept = storage.slot("signature", Keepsake {})
 
 pub var folio = reopen()
 pub var inkwell = @kept.value.inkwell
-pub var trail: Trail? = none
+var grip = Grip()
 
 // The drafts that were thrown away in the signing that was just made.
 pub var rejections: List<Rejection> = []
@@ -25,6 +25,7 @@ pub var shows_working = false
 // How much of the latest signing has been drawn, from 0 to 1.
 pub var drawn = 1.0
 
+pub live trail = @grip.trail
 pub live work = @folio.signature
 pub live rank = @work.rank()
 pub live is_blank = @work.strokes.is_empty()
@@ -52,10 +53,11 @@ fn keep_nib() {
   @kept.change(it => if it.strokes.is_empty() { it.cut = cut })
 }
 
-// Only one pointer writes at a time, so a second finger leaves no mark.
-pub fn put_pen_down(pointer: Int, place: Vector) {
-  lift_pen(pointer)
-  if @is_signed { remind() } else if @trail is none { @trail = Trail(pointer, place) }
+pub fn make_way_for(pointer: Pointer) { @grip.make_way_for(pointer) }
+
+pub fn put_pen_down(pointer: Pointer, id: Int, place: Vector) {
+  lift_pen(id)
+  if @is_signed { remind() } else { @grip.begin(pointer, id, place) }
 }
 
 action remind() {
@@ -65,16 +67,14 @@ action remind() {
   await sleep(4s)
 }
 
-pub fn move_pen(pointer: Int, place: Vector) {
-  if edit @trail is some(trail) and trail.pointer == pointer { trail.reach(place) }
-}
+pub fn move_pen(id: Int, place: Vector) { @grip.reach(id, place) }
 
-pub fn lift_pen(pointer: Int) {
-  if @trail?.pointer == pointer { finish_stroke() }
+pub fn lift_pen(id: Int) {
+  if @trail?.pointer == id { finish_stroke() }
 }
 
 fn finish_stroke() {
-  if @trail.take() is some(trail) and @folio.write(trail.stroke()) { keep() }
+  if @grip.finish() is some(trail) and @folio.write(trail.stroke()) { keep() }
 }
 
 pub fn borrow(sample: Sample) { change(it => it.begin_again(sample.strokes())) }

@@ -1,6 +1,7 @@
 // The paper that's written on.
 import ./desk
 import ./framing
+import ./grip { Pointer }
 import ./ink { Ink, Shape }
 import ./outline
 import ./pen { pad_height, pad_width }
@@ -12,6 +13,10 @@ fn place_of(pointer: PointerEvent) -> Vector {
   at(pointer.x, pointer.y) * (pad_width / max(pointer.width, 1.0))
 }
 
+pub fn kind_of(pointer: PointerEvent) -> Pointer {
+  if pointer.touch { :finger } else if pointer.pen { :stylus } else { :mouse }
+}
+
 pub view Pad() {
   live camera = framing.camera_for(desk.work)
 
@@ -20,7 +25,9 @@ pub view Pad() {
       viewBox="0 0 {pad_width} {pad_height}"
       role="img"
       aria-label="Writing pad"
-      on.pointerdown={if event.button == 0 { desk.put_pen_down(event.id, place_of(event)) }}
+      on.pointerdown={
+        if event.button == 0 { desk.put_pen_down(kind_of(event), event.id, place_of(event)) }
+      }
       on.pointermove={desk.move_pen(event.id, place_of(event))}
       on.pointerup={desk.lift_pen(event.id)}
       on.pointercancel={desk.lift_pen(event.id)}
