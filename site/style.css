@@ -64,6 +64,17 @@ h1 em { color: var(--gold) }
   .signed .camera { transition: translate 0.7s, scale 0.7s }
 }
 
+/* This lies over the paper, so that nothing moves under the stylus when it appears. */
+.resting {
+  position: absolute;
+  inset: 0.3rem 0.5rem auto;
+  margin: 0;
+  color: #4d412b;
+  font-size: clamp(0.7rem, 2.4vw, 0.85rem);
+  text-align: center;
+  pointer-events: none;
+}
+
 .invitation, .watermark { position: absolute; inset: 0; pointer-events: none }
 .invitation p {
   position: absolute;

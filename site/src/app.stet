@@ -3,6 +3,7 @@ import widgets/toasts
 import widgets/tooltips
 import ./desk
 import ./folio { Folio }
+import ./grip { Grip }
 import ./pad { Pad }
 import ./panel { Standing, Toolbar }
 import ./sheet { Sheet }
@@ -10,6 +11,9 @@ import ./tools { Tools }
 
 // The only Folio is the one that was saved, so all else that happens to a name is by its methods.
 claim never uses Folio.new except [desk.reopen]
+
+// Only New name lets fingers write again after a stylus.
+claim never uses Grip.let_fingers_back except [desk.start_over]
 
 type Shortcut = sign | try_another | undo | redo
 

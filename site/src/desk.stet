@@ -26,6 +26,7 @@ pub var shows_working = false
 pub var drawn = 1.0
 
 pub live trail = @grip.trail
+pub live ignores_fingers = @grip.ignores_fingers
 pub live work = @folio.signature
 pub live rank = @work.rank()
 pub live is_blank = @work.strokes.is_empty()
@@ -57,6 +58,7 @@ pub fn make_way_for(pointer: Pointer) { @grip.make_way_for(pointer) }
 
 pub fn put_pen_down(pointer: Pointer, id: Int, place: Vector) {
   lift_pen(id)
+  if not @grip.touch_pad(pointer) { return }
   if @is_signed { remind() } else { @grip.begin(pointer, id, place) }
 }
 
@@ -79,7 +81,10 @@ fn finish_stroke() {
 
 pub fn borrow(sample: Sample) { change(it => it.begin_again(sample.strokes())) }
 
-pub fn start_over() { change(it => it.begin_again([])) }
+pub fn start_over() {
+  change(it => it.begin_again([]))
+  @grip.let_fingers_back()
+}
 
 pub fn change_nib(cut: Cut) { change(it => it.change_nib(cut.nib())) }
 

@@ -44,6 +44,9 @@ pub view Pad() {
         <Shape class="ink wet" d={outline.of_stroke(trail.stroke().dots, desk.work.nib)}/>
       }
     </svg>
+    <p class="resting" role="status">
+      if desk.ignores_fingers { "Stylus in use, so fingers leave no mark until New name." }
+    </p>
     if desk.shows_working and not desk.is_blank { <Legend/> }
     if desk.is_blank and desk.trail is none {
       <div class="invitation">

@@ -15,7 +15,13 @@ pub view Standing() {
     <div role="status">
       if desk.is_blank {
         <h2>"A blank page"</h2>
-        <p class="motto">"Write with a mouse, a pen or a finger."</p>
+        <p class="motto">
+          if desk.ignores_fingers {
+            "Write with a mouse or a pen."
+          } else {
+            "Write with a mouse, a pen or a finger."
+          }
+        </p>
         <p class="added">"Large, joined-up letters do best."</p>
       } else {
         <h2>{desk.rank.title}</h2>
@@ -73,7 +79,12 @@ pub view Toolbar() {
         <Icon name={icons.redo_2}/>
         "Redo"
       </button>
-      <button class="ghost small" disabled={desk.is_blank} on.click={desk.start_over()}>
+      // New name lets fingers write again, which a blank pad may need too.
+      <button
+        class="ghost small"
+        disabled={desk.is_blank and not desk.ignores_fingers}
+        on.click={desk.start_over()}
+      >
         <Icon name={icons.file}/>
         "New name"
       </button>
