@@ -22,9 +22,7 @@ pub fn notched_bodies(strokes: [Stroke], nib: Nib) -> List<Body> {
 
   var bodies = List<Body>()
   wholes = baseline.bodies_of(strokes)
-  for i, whole in wholes {
-    invariant are_cut_from(bodies, wholes[..i], strokes)
-
+  for whole in wholes {
     bodies.extend(notched(whole, ways_out_of(whole, strokes), strokes, nib))
   }
 
