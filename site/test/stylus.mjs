@@ -11,13 +11,14 @@ import { setTimeout as sleep } from "node:timers/promises";
 
 const types = { ".html": "text/html", ".js": "text/javascript", ".css": "text/css" };
 const server = http.createServer((request, response) => {
-  const { pathname } = new URL(request.url, process.env.URL);
+  const { pathname } = new URL(request.url, address);
   const file = path.join(process.env.SITE, pathname === "/" ? "index.html" : pathname);
   if (!fs.existsSync(file)) return response.writeHead(404).end();
   response.writeHead(200, { "content-type": types[path.extname(file)] ?? "text/plain" });
   response.end(fs.readFileSync(file));
 });
-server.listen(process.env.PORT, "127.0.0.1");
+await once(server.listen(0, "127.0.0.1"), "listening");
+const address = `http://127.0.0.1:${server.address().port}/`;
 
 // Root can't have Chromium's sandbox.
 const profile = fs.mkdtempSync(path.join(os.tmpdir(), "stylus-"));
@@ -54,7 +55,7 @@ async function ask(question, ...values) {
 }
 
 async function load() {
-  await send("Page.navigate", { url: process.env.URL });
+  await send("Page.navigate", { url: address });
   for (let tries = 0; tries < 300; tries++) {
     if (await ask(() => !!document.querySelector(".pad")).catch(() => false)) return;
     await sleep(100);
