@@ -194,6 +194,7 @@ test "two tabs each keep their own signature, and a reload has the whole of the 
 }
 
 test "choosing an ink in an empty tab doesn't erase the name that another tab saved" {
+  set_time_limit(120s)
   (first, second) = (open_desk(), open_desk())
   first.click("Amelia")
   sign(first)

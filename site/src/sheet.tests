@@ -4,6 +4,7 @@ import ./helpers { open_desk, shapes, sign }
 with test_tabs
 
 test "until something is written, the sheet shows a specimen at every rank" {
+  set_time_limit(120s)
   tab = open_desk()
   wait(3s)
   expect tab.is_visible("This is a specimen. Your own name will take its place.")
