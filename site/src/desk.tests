@@ -4,6 +4,7 @@ import test_tabs { BrowserTab, css, open_blank_tab, wait }
 import ./alphabet
 import ./hands
 import ./helpers { shapes }
+import ./inspector
 import ./outline
 import ./signature { Flourish }
 
@@ -88,4 +89,24 @@ test "a lone O becomes a clerk, and the page says that it found no free end whil
   expect tab.texts(css(".added")) == said
   tab.reload()
   expect tab.texts(css(".added")) == said
+}
+
+test "a printed Anna in All black never grows a tail, however often her flourishes are tried" {
+  set_time_limit(120s)
+  var strokes = alphabet.plain.print("Anna").strokes
+
+  // If the A is begun at its top, then the foot of the last a is the handiest end.
+  if each(false, true) {
+    legs = copy strokes[0].dots
+    strokes[0].dots = legs[1..legs.size / 2].reversed() + legs
+  }
+
+  tab = open_with(json.encode(Keepsake { strokes, inkwell: :black }))
+  tab.set_frame_rate(4)
+  for press in 0..=10 {
+    tab.click(if press == 0 { "Sign as a Clerk" } else { "Try other flourishes" })
+    signed = json.decode<Keepsake>(tab.stored(:local, "signature") else "").signature()
+    expect not inspector.extensions(hands.signature_of(strokes), signed).is_empty()
+    expect inspector.tails(signed, alphabet.plain.size) == 0
+  }
 }

@@ -97,3 +97,15 @@ pub fn shapes_in(path: Str) -> List<List<Vector>> {
 pub fn attributes_in(svg: Str, name: Str) -> List<Text> {
   svg.replace("'", "\"").split_text(" {name}=\"").list()[1..].map(rest => copy rest.cut('"').0)
 }
+
+// How many flourishes set off from the last letter, and sink by 0.6 of a small letter's `height`
+// before they've gone as far to the right.
+pub fn tails(signature: Signature, height: F64) -> Int {
+  ink = signature.strokes.flat_map(stroke => stroke.dots.map(vector.of_dot))
+  right = vector.bounds_of(ink).high.x
+  signature.flourishes.filter(it => it.root == :letter).count(flourish => {
+    way = flourish.dots.map(vector.of_dot)
+    first_away = way.map(place => place - way[0]).first_where(it => max(it.x, it.y) > 0.6 * height)
+    way[0].x > right - height and first_away is some(gone) and gone.y > gone.x
+  })
+}

@@ -4,6 +4,7 @@ import ./dice { Dice }
 import ./dots { Dot, move_to }
 import ./drafts { Draft }
 import ./ends { End }
+import ./feet
 import ./frame { Frame }
 import ./judge { Judge }
 import ./ornaments { Ornament }
@@ -62,6 +63,7 @@ type Scribe {
   frame: Frame,
   judge: Judge,
   ends: List<End>,
+  feet: List<Dot>,
   dice: Dice,
   rejections: List<Rejection> = [],
 }
@@ -69,7 +71,8 @@ type Scribe {
 fn Scribe.new(signature: Signature, rank: Rank, seed: Int) -> Scribe {
   frame = Frame(signature)
   judge = Judge(signature, frame)
-  Scribe { rank, frame, judge, ends: ends.free_ends(signature), dice: Dice(seed) }
+  (free, last_feet) = (ends.free_ends(signature), feet.feet_of(signature.strokes))
+  Scribe { rank, frame, judge, ends: free, feet: last_feet, dice: Dice(seed) }
 }
 
 fn Scribe.add_all_due(edit self, edit signature: Signature) {
@@ -131,9 +134,12 @@ fn Scribe.drafts_of(edit self, ornament: Ornament, signature: Signature) -> List
   free = ends.free_ends(signature)
     .filter(end => @ends.has(end))
     .map(end => End { ..end, pose: @frame.pose_of(end.pose) })
+  exits = free.filter(end => @feet.has(end.dot)).map(feet.exit_from)
+  starts = free.filter(end => not @feet.has(end.dot)) + exits.map(exit => exit.end)
   var judged = List<(F64, Draft)>()
   for _ in 0..attempts {
-    draft = drafts.attempt(ornament, @frame.span, free, @judge.space, edit @dice) else continue
+    rough = drafts.attempt(ornament, @frame.span, starts, @judge.space, edit @dice) else continue
+    draft = feet.led_in(rough, exits) else continue
     cost = @judge.cost_of(draft) else continue
     judged.push((cost, draft))
   }
