@@ -1,6 +1,8 @@
 // Handwriting for the tests, in several shapes and sizes.
 import ./pen
+import ./ranks { Rank }
 import ./samples { Sample }
+import ./scribe
 import ./signature { Signature, Stroke }
 import ./vector { Vector, at }
 
@@ -33,6 +35,12 @@ pub fn half_size(sample: Sample) -> List<Stroke> {
   moved(sample.strokes(), place => (place + at(500.0, 360.0)) / 2.0)
 }
 
+// A name as wide as the pad, whose small letters are only 19 high.
+pub fn tiny() -> List<Stroke> {
+  middle = at(500.0, 360.0)
+  moved(samples.joined_up("Lady Amelia Hermiana Adelaide Lindemann"), it => middle + (it - middle) * 0.29)
+}
+
 // The baselines are at 240 and 440.
 pub fn two_lines() -> List<Stroke> {
   moved(Sample.henry.strokes(), place => place - at(0.0, 120.0))
@@ -63,4 +71,11 @@ pub fn li() -> List<Stroke> {
     through([(400.0, 150.0), (400.0, 350.0), (500.0, 338.0)]),
     through([(530.0, 254.0), (530.0, 334.0)]),
   ]
+}
+
+pub fn signed_as(strokes: [Stroke], rank: Rank, seed: Int = 0) -> Signature {
+  var signature = signature_of(strokes)
+  for step in 0..Int(rank) { _ = scribe.sign(edit signature, seed + step) }
+  expect signature.rank() == rank
+  signature
 }

@@ -2,7 +2,7 @@
 // the Signature's own checks.
 import ./baseline
 import ./signature { Flourish, Signature, Stroke }
-import ./vector { Vector, at }
+import ./vector { Bounds, Vector, at }
 
 data Piece { from: Vector, to: Vector }
 
@@ -108,4 +108,15 @@ pub fn tails(signature: Signature, height: F64) -> Int {
     first_away = way.map(place => place - way[0]).first_where(it => max(it.x, it.y) > 0.6 * height)
     way[0].x > right - height and first_away is some(gone) and gone.y > gone.x
   })
+}
+
+// The box round the ink of a piece's SVG file, outline and all, in millimeters. It comes with the
+// number of those that a point is drawn as.
+pub fn ink_on(svg: Str) -> (Bounds, F64) {
+  words = attributes_in(svg, "transform")[0].replace("(", " ").replace(")", " ").words().list().map(it => copy it)
+  expect words.size == 5 and words[0] == "translate" and words[3] == "scale"
+  [x, y, scale] = words.filter_map(it => it.to_float()) else panic("it's only moved and scaled")
+  rim = (attributes_in(svg, "stroke-width")[0].to_float() else panic("no outline")) / 2.0
+  corners = attributes_in(svg, "d").flat_map(shapes_in).flat_map(shape => shape)
+  (vector.bounds_of(corners.map(it => it * scale + at(x, y))).widened(rim * scale), scale)
 }

@@ -1,25 +1,39 @@
 // Works out the shape that a flat nib leaves on the paper, as the data of an SVG path.
 import ./dots { Dot, move_to, steps_per_point }
 import ./nib { Nib, Share, Spot, outline_width, whole_nib }
-import ./signature { Flourish }
+import ./ranks { Rank }
+import ./signature { Flourish, Signature }
 
 // How wide a line to draw round each shape, in points.
 pub const width = F64(outline_width) / F64(steps_per_point)
 
 pub fn of_stroke(dots: [Dot], nib: Nib) -> Text { swept(dots, nib, _ => whole_nib) }
 
-// A flourish is drawn with part of the nib, and more of it at each rank. The pen settles onto the
-// paper and lifts off it gradually, unless it's carrying on from a letter. Only its first `count`
-// dots are drawn.
+// Only the flourish's first `count` dots are drawn.
 pub fn of_flourish(flourish: Flourish, nib: Nib, count: Size) -> Text {
-  size = flourish.dots.size
+  swept(flourish.dots[..min(count, flourish.dots.size)], nib, i => contact_at(flourish, i))
+}
+
+// A flourish is drawn with part of the nib, and more of it at each rank. The pen settles onto the
+// paper and lifts off it gradually, unless it's carrying on from a letter.
+fn contact_at(flourish: Flourish, i: Int) -> Share {
   weight = 0.68 + 0.04 * F64(Int(flourish.rank))
   at_start = if flourish.root == :letter { 1.0 } else { 0.2 }
-  swept(flourish.dots[..min(count, size)], nib, i => {
-    settled = at_start + (weight - at_start) * eased(F64(i) / 18.0)
-    contact = settled * (0.2 + 0.8 * eased(F64(size - 1 - i) / 26.0))
-    (contact * F64(whole_nib)).round().to_int_clamped(0, whole_nib)
-  })
+  settled = at_start + (weight - at_start) * eased(F64(i) / 18.0)
+  contact = settled * (0.2 + 0.8 * eased(F64(flourish.dots.size - 1 - i) / 26.0))
+  (contact * F64(whole_nib)).round().to_int_clamped(0, whole_nib)
+}
+
+// Every corner of the shapes that are drawn for a signature at this rank.
+pub fn corners_at(signature: Signature, rank: Rank) -> List<Spot> {
+  nib = signature.nib
+  signature.strokes.flat_map(it => corners(it.dots, nib, _ => whole_nib))
+    + signature.flourishes_at(rank).flat_map(it => corners(it.dots, nib, i => contact_at(it, i)))
+}
+
+fn corners(dots: [Dot], nib: Nib, contact: fn(Int) -> Share) -> List<Spot> {
+  List.filled_by(dots.size, i => nib.spot_at(dots[i], contact(i)))
+    + List.filled_by(dots.size, i => nib.spot_at(dots[i], -contact(i)))
 }
 
 fn eased(progress: F64) -> F64 {

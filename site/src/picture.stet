@@ -1,6 +1,7 @@
 // A signature as an SVG file of its own, with no paper behind it, so it can go on an invitation.
 import markup
 import ./framing
+import ./likeness { Piece }
 import ./outline
 import ./ranks { Rank }
 import ./signature { Signature }
@@ -20,6 +21,20 @@ pub fn svg(signature: Signature, rank: Rank, inkwell: Inkwell) -> Text {
     <svg xmlns="http://www.w3.org/2000/svg" viewBox="{view_box}" stroke-width="{outline.width}" stroke-linejoin="round">
     {layer(flourishes, inkwell.flourishes)}
     {layer(strokes, inkwell.letters)}
+    </svg>
+    """
+  picture.xml()
+}
+
+// A guest's card or envelope, at its true size.
+pub fn of_piece(piece: Piece, inkwell: Inkwell) -> Text {
+  (width, height) = (piece.stock.width, piece.stock.height)
+  picture: Html = """
+    <svg xmlns="http://www.w3.org/2000/svg" width="{width}mm" height="{height}mm" viewBox="0 0 {width} {height}">
+    <g transform="{piece.transform()}" stroke-width="{outline.width}" stroke-linejoin="round">
+    {layer(piece.flourishes, inkwell.flourishes)}
+    {layer(piece.strokes, inkwell.letters)}
+    </g>
     </svg>
     """
   picture.xml()

@@ -1,4 +1,4 @@
-// The nibs and inks that there are to choose from.
+// The nibs, inks and paper that there are to choose from.
 import ./nib { Nib }
 import ./pen
 
@@ -29,6 +29,14 @@ pub table Inkwell | title: Str          | letters: Literal | flourishes: Literal
   gold            | "Blue and gold"     | "#1b2f6b"        | "#a87b1c"
   green           | "Walnut and green"  | "#40291a"        | "#2c6a4a"
   black           | "All black"         | "#1c1d2b"        | "#1c1d2b"
+}
+
+// These are in millimeters. An envelope's top margin leaves room for the stamp.
+pub table Stock | title: Str | width: Int | height: Int | margin: Int | top_margin: Int {
+  card | "Place card" | 90 | 50 | 5 | 5
+  c6 | "C6" | 162 | 114 | 10 | 30
+  dl | "DL" | 220 | 110 | 10 | 30
+  a7 | "US A7" | 184 | 133 | 10 | 30
 }
 
 test "every cut can be told from its nib" (cut: Cut) { expect cut_of(cut.nib()) == cut }

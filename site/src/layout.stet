@@ -1,0 +1,98 @@
+// Where a name goes on a card or an envelope. Lengths on the stationery are in whole nanometers, so
+// that no rounding can put ink in a margin.
+import ./nib { Spot, outline_width }
+import ./ranks { Rank }
+import ./stationery { Stock }
+
+pub const mm = 1_000_000
+const tallest_letters = 10 * mm
+const shortest_letters = 2 * mm
+
+// A box round some ink, in the units of a Dot.
+pub data Extent { left: Int, top: Int, right: Int, bottom: Int } where left < right and top < bottom
+
+// How far a shape's outline reaches beyond its corners.
+const rim = (outline_width + 1) / 2
+
+// The smallest box round the shapes that have these corners.
+pub fn extent_of(corners: [Spot]) -> Extent? {
+  claim (result is none) == corners.is_empty()
+  claim if result is some(ink) { is_tight_round(ink, corners) }
+
+  (xs, ys) = (corners.map(corner => corner.x), corners.map(corner => corner.y))
+  Extent {
+    left: (try xs.min()) - rim,
+    top: (try ys.min()) - rim,
+    right: (try xs.max()) + rim,
+    bottom: (try ys.max()) + rim,
+  }
+}
+
+pub spec fn is_tight_round(ink: Extent, corners: [Spot]) -> Bool {
+  (every it in corners {
+    ink.left + rim <= it.x <= ink.right - rim and ink.top + rim <= it.y <= ink.bottom - rim
+  })
+    and (any it in corners { it.x == ink.left + rim })
+    and (any it in corners { it.x == ink.right - rim })
+    and (any it in corners { it.y == ink.top + rim })
+    and (any it in corners { it.y == ink.bottom - rim })
+}
+
+// The height of the small letters, in the units of a Dot.
+pub type Letters = Int where it > 0
+
+// A spot of the ink goes to `spot * scale + (x, y)`, from the stationery's top left corner.
+pub data Placement { scale: Int, x: Int, y: Int }
+
+fn place(ink: Extent, letters: Letters, stock: Stock) -> Placement {
+  // It's as large as fits, and it's centered within the margins.
+  claim fits(ink, letters, stock, result.scale) and not fits(ink, letters, stock, result.scale + 1)
+  spec left = result.x + result.scale * ink.left - stock.margin * mm
+  spec right = (stock.width - stock.margin) * mm - (result.x + result.scale * ink.right)
+  spec above = result.y + result.scale * ink.top - stock.top_margin * mm
+  spec below = (stock.height - stock.margin) * mm - (result.y + result.scale * ink.bottom)
+  claim 0 <= left <= right <= left + 1 and 0 <= above <= below <= above + 1
+
+  (width, height) = (ink.right - ink.left, ink.bottom - ink.top)
+  across = (stock.width - 2 * stock.margin) * mm
+  down = (stock.height - stock.top_margin - stock.margin) * mm
+  scale = min(tallest_letters / letters, min(across / width, down / height))
+  Placement {
+    scale,
+    x: stock.margin * mm + (across - scale * width) / 2 - scale * ink.left,
+    y: stock.top_margin * mm + (down - scale * height) / 2 - scale * ink.top,
+  }
+}
+
+spec fn fits(ink: Extent, letters: Letters, stock: Stock, scale: Int) -> Bool {
+  scale >= 0
+    and scale * letters <= 10 * mm
+    and scale * (ink.right - ink.left) <= (stock.width - 2 * stock.margin) * mm
+    and scale * (ink.bottom - ink.top) <= (stock.height - stock.top_margin - stock.margin) * mm
+}
+
+// A name as it stood at one of its ranks, when it had this many flourishes.
+pub data Stage { rank: Rank, flourishes: Size, ink: Extent }
+
+pub data Layout { stage: Stage, placement: Placement, is_legible: Bool }
+
+// Chooses the last of a name's stages that can be read, or else the first.
+pub fn lay_out(stages: [Stage], letters: Letters, stock: Stock) -> Layout {
+  require not stages.is_empty()
+  claim result.placement == place(result.stage.ink, letters, stock)
+  claim result.is_legible == (result.placement.scale * letters >= 2 * mm)
+  claim any chosen, stage in stages {
+    result.stage == stage
+      and (result.is_legible or chosen == 0)
+      and (every later in chosen + 1..stages.size {
+        place(stages[later].ink, letters, stock).scale * letters < 2 * mm
+      })
+  }
+
+  layouts = stages.map(stage => {
+    placement = place(stage.ink, letters, stock)
+    Layout { stage, placement, is_legible: placement.scale * letters >= shortest_letters }
+  })
+
+  layouts[layouts.find_last_where(layout => layout.is_legible) else 0]
+}
