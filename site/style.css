@@ -52,7 +52,11 @@ h1 em { color: var(--gold) }
 
 .desk {
   display: grid;
-  grid-template: "pad standing" auto "pad tools" 1fr "toolbar tools" auto / minmax(0, 1fr) 18.5rem;
+  grid-template:
+    "pad standing" auto
+    "pad tools" 1fr
+    "toolbar tools" auto
+    "guest-bar guest-bar" auto / minmax(0, 1fr) 18.5rem;
   gap: 0.75rem 2rem;
 }
 
@@ -102,6 +106,15 @@ h1 em { color: var(--gold) }
   justify-content: space-between;
 }
 .toolbar .row { --gap: 0.35rem }
+
+.guest-bar {
+  grid-area: guest-bar;
+  display: flex;
+  flex-wrap: wrap;
+  gap: 0.5rem 0.75rem;
+  align-items: center;
+}
+.guest-bar .end { margin-inline-start: auto }
 
 .standing {
   grid-area: standing;
@@ -205,15 +218,20 @@ h1 em { color: var(--gold) }
 
 /* The sheet */
 
-.sheet {
+.sheet, .guests {
   margin-top: 2.5rem;
   padding: clamp(1.25rem, 4vw, 3rem);
   outline: 3px double #c9ae72;
   outline-offset: -0.7rem;
 }
-.sheet hgroup { text-align: center }
-.sheet h2 { margin: 0; font-size: clamp(1.4rem, 4vw, 2rem); font-style: italic; font-weight: 400 }
-.sheet p { margin: 0; color: var(--pencil) }
+.sheet hgroup, .guests hgroup { text-align: center }
+.sheet h2, .guests h2 {
+  margin: 0;
+  font-size: clamp(1.4rem, 4vw, 2rem);
+  font-style: italic;
+  font-weight: 400;
+}
+.sheet p, .guests p { margin: 0; color: var(--pencil) }
 .sheet ol {
   display: grid;
   grid-template-columns: repeat(12, 1fr);
@@ -237,7 +255,7 @@ h1 em { color: var(--gold) }
 }
 .caption button { color: var(--pencil) }
 .caption button:hover { background: #0000000f }
-.entry h3 {
+.entry h3, .guest h3 {
   margin: 0;
   color: var(--pencil);
   font-size: 1rem;
@@ -245,8 +263,60 @@ h1 em { color: var(--gold) }
   font-weight: 400;
   letter-spacing: 0.12em;
 }
-.reached h3 { color: inherit }
+.reached h3, .guest h3 { color: inherit }
 .vacancy { display: grid; place-items: center; border: 1px dashed #d8c79f; font-style: italic }
+
+/* The guest list */
+
+.guests {
+  --foreground: #3b3120;
+  --muted: #7b6b4c1f;
+  --muted-foreground: #66573a;
+  --accent: #7b6b4c1f;
+  --border: #d8c79f;
+  --input: #c9ae72;
+  --background: #fffdf7;
+}
+.controls {
+  display: flex;
+  flex-wrap: wrap;
+  gap: 0.75rem 1.5rem;
+  align-items: center;
+  justify-content: center;
+  margin-top: 1.5rem;
+}
+.controls fieldset { margin: 0 }
+.guests .nobody {
+  margin-top: 1.5rem;
+  padding: 2.5rem 1rem;
+  border: 1px dashed #d8c79f;
+  font-style: italic;
+  text-align: center;
+}
+.pieces {
+  display: grid;
+  grid-template-columns: repeat(auto-fill, minmax(min(18rem, 100%), 1fr));
+  gap: 1.5rem 2rem;
+  margin: 2rem 0 0;
+  padding: 0;
+  list-style: none;
+}
+.pieces > li { margin: 0 }
+
+/* Containment spares the browser from laying the pieces out again while the pad is written on. */
+.piece {
+  display: grid;
+  contain: strict;
+  background: #fff;
+  box-shadow: 0 1px 2px #4d412b55, 0 5px 14px #4d412b30;
+}
+.piece > svg { width: 100%; height: 100% }
+.piece > p { place-self: center; padding: 1rem; font-style: italic; text-align: center }
+.label { display: flex; align-items: center; margin-top: 0.4rem }
+.label h3 { flex: 1; white-space: nowrap }
+.label button { color: var(--pencil) }
+.guests .remark { color: #66573a; font-size: 0.85rem; font-style: italic; line-height: 1.35 }
+.guests .alarm { color: #8f2320 }
 
 @media (max-width: 36rem) {
   .sheet ol { grid-template-columns: 1fr 1fr; gap: 1rem }
@@ -256,7 +326,7 @@ h1 em { color: var(--gold) }
 }
 
 @media (max-width: 56rem) {
-  .desk { grid-template: "pad" "standing" "toolbar" "tools" / minmax(0, 1fr) }
+  .desk { grid-template: "pad" "standing" "guest-bar" "toolbar" "tools" / minmax(0, 1fr) }
   /* A phone that's held sideways should show the whole pad, with an edge left to scroll by. */
   .pad { justify-self: center; width: min(100%, 140svh) }
   .legend { position: static; padding: 0 0.8rem 0.5rem }
@@ -269,7 +339,7 @@ h1 em { color: var(--gold) }
   :root, .dark { color-scheme: light }
   html, .paper { background: none; box-shadow: none }
   main { padding: 0 }
-  main > header, .desk, .caption button, .entry:not(.reached), .sheet hgroup p { display: none }
+  main > header, .desk, .guests, .caption button, .entry:not(.reached), .sheet hgroup p { display: none }
   .sheet { margin: 0 }
   .entry { break-inside: avoid }
 }

@@ -3,17 +3,22 @@ import widgets/toasts
 import widgets/tooltips
 import ./desk
 import ./folio { Folio }
+import ./gallery { Gallery, GuestBar }
 import ./grip { Grip }
 import ./pad { Pad }
 import ./panel { Standing, Toolbar }
 import ./sheet { Sheet }
 import ./tools { Tools }
+import ./shelf
 
 // The only Folio is the one that was saved, so all else that happens to a name is by its methods.
 claim never uses Folio.new except [desk.reopen]
 
 // Only New name lets fingers write again after a stylus.
 claim never uses Grip.let_fingers_back except [desk.start_over]
+
+// A guest's file is only written by one who has seen what's in it.
+claim never uses Storage.set_file except [shelf.swap]
 
 type Shortcut = sign | try_another | undo | redo
 
@@ -51,9 +56,11 @@ view Page() {
       <Pad/>
       <Standing/>
       <Toolbar/>
+      <GuestBar/>
       <Tools/>
     </div>
     <Sheet/>
+    <Gallery/>
     <toasts.ToastList/>
     <tooltips.Tooltips/>
   </main>

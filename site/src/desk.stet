@@ -8,8 +8,10 @@ import ./picture
 import ./ranks { Rank }
 import ./samples { Sample }
 import ./scribe { Rejection }
+import ./signature { Signature }
 import ./stationery { Cut, Inkwell }
 import ./vector { Vector }
+import ./wording
 
 // Each tab has a desk of its own, and the name that was changed last is kept.
 live kept = storage.slot("signature", Keepsake {})
@@ -39,9 +41,7 @@ fn reopen() -> Folio { Folio(@kept.value) }
 task own_up_to_losses {
   lost = @kept.value.flourishes.size - @work.flourishes.size
   if @kept.is_unreadable { warn("The saved signature couldn't be read.") }
-  if lost > 0 {
-    warn("Left out {lost.with_noun("saved flourish", "saved flourishes")} that broke a rule.")
-  }
+  if lost > 0 { warn(wording.left_out(lost)) }
 }
 
 fn warn(text: Str) { toasts.show(text, kind: :warning, duration: 0s) }
@@ -84,6 +84,20 @@ pub fn borrow(sample: Sample) { change(it => it.begin_again(sample.strokes())) }
 pub fn start_over() {
   change(it => it.begin_again([]))
   @grip.let_fingers_back()
+}
+
+// The name as it's to be saved, with any stroke that's under way, or none if the pad is blank.
+pub fn finished_name() -> Signature? {
+  finish_stroke()
+  if @is_blank { none } else { @work }
+}
+
+// Saving takes a moment, and whatever has been done on the pad since then stays there.
+pub fn clear_away(saved: Signature) {
+  if @work != saved { return }
+  _ = @folio.begin_again([])
+  keep()
+  settle()
 }
 
 pub fn change_nib(cut: Cut) { change(it => it.change_nib(cut.nib())) }

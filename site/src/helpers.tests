@@ -35,3 +35,35 @@ pub fn open_desk() -> BrowserTab {
   tab.set_frame_rate(4)
   tab
 }
+
+// Borrows a sample name, signs it, and adds it to the guest list. Returns the shapes that it had.
+pub fn invite(tab: BrowserTab, name: Str, signings: Int = 0) -> List<Text> {
+  tab.click(name)
+  sign(tab, times: signings)
+  drawn = ink_in(tab, ".camera")
+  tab.click("Add to guest list")
+  wait(1s)
+  drawn
+}
+
+pub fn ink_in(tab: BrowserTab, selector: Str) -> List<Text> {
+  shapes(tab, "{selector} .flourish") + shapes(tab, "{selector} .stroke")
+}
+
+// The shapes on each piece of the guest list, in order.
+pub fn pieces(tab: BrowserTab) -> List<List<Text>> {
+  List.filled_by(tab.count(css(".guest")), i => ink_in(tab, ".pieces > li:nth-child({i + 1})"))
+}
+
+pub fn captions(tab: BrowserTab) -> List<Text> { tab.texts(css(".guest h3")) }
+
+// Saves these guests as another tab would, and waits for the page to read them.
+pub fn shelve(tab: BrowserTab, texts: [Text]) {
+  for i, text in texts { tab.store_file("guest/{i.zero_pad(3)}", text.bytes) }
+  wait(2s)
+}
+
+pub fn reload(tab: BrowserTab) {
+  tab.reload()
+  wait(1s)
+}

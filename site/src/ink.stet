@@ -1,5 +1,6 @@
 // Draws a signature, inside an <svg>.
 import ./framing
+import ./likeness { Piece }
 import ./nib { Nib }
 import ./outline
 import ./ranks { Rank }
@@ -21,6 +22,20 @@ pub view Ink(signature: Signature, rank: Rank, drawn: F64 = 1.0) {
       <Shape class="stroke" d={outline.of_stroke(stroke.dots, signature.nib)}/>
     }
   </g>
+}
+
+// A guest's card or envelope, in an <svg> of its own whose units are millimeters.
+pub view PieceInk(piece: Piece, label: Str) {
+  <svg viewBox="0 0 {piece.stock.width} {piece.stock.height}" role="img" aria-label={label}>
+    <g transform={piece.transform()}>
+      <g class="ink flourishes">
+        for i, path in piece.flourishes key i { <Shape class="flourish" d={path}/> }
+      </g>
+      <g class="ink">
+        for i, path in piece.strokes key i { <Shape class="stroke" d={path}/> }
+      </g>
+    </g>
+  </svg>
 }
 
 // The outline is set here, where the style sheet can't widen it beyond the room that's left for it.

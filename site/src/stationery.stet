@@ -1,4 +1,5 @@
 // The nibs, inks and paper that there are to choose from.
+import json { Json }
 import ./nib { Nib }
 import ./pen
 
@@ -38,5 +39,7 @@ pub table Stock | title: Str | width: Int | height: Int | margin: Int | top_marg
   dl | "DL" | 220 | 110 | 10 | 30
   a7 | "US A7" | 184 | 133 | 10 | 30
 }
+
+pub Stock is Json
 
 test "every cut can be told from its nib" (cut: Cut) { expect cut_of(cut.nib()) == cut }

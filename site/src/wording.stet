@@ -1,5 +1,7 @@
 // What the page says about a signature.
 import ./ends
+import ./layout { Layout }
+import ./ranks { Rank }
 import ./signature { Figure, Objection, Signature }
 
 pub const no_free_end = ", but found no free end."
@@ -38,6 +40,23 @@ expect listed([counted(:underline, 1)]) == "an underline"
 
 expect listed([counted(:loop, 2), counted(:crown, 1), counted(:spiral, 3)])
   == "two loops, a crown and three spirals"
+
+pub fn left_out(count: Int) -> Text {
+  "Left out {count.with_noun("saved flourish", "saved flourishes")} that broke a rule."
+}
+
+// Why a piece doesn't show a guest's own rank, or can't be read.
+pub fn demotion(rank: Rank, layout: Layout) -> Text? {
+  claim (result is none) == (layout.is_legible and layout.stage.rank == rank)
+
+  shown = layout.stage.rank
+  if not layout.is_legible {
+    return "Too small to read: even unsigned, as shown, the small letters are under 2 mm."
+  }
+
+  if shown == rank { return none }
+  "Shown as {shown.style}, since at any higher rank the small letters would be under 2 mm."
+}
 
 table reason(objection: Objection) -> Str {
   :enters_the_letters  => "entering the letters"

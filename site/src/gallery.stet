@@ -1,0 +1,88 @@
+// The guest list, with each piece as it will print.
+import icons { Icon }
+import ./desk
+import ./guest { Guest }
+import ./guests
+import ./ink { PieceInk }
+import ./stationery { Stock }
+import ./wording
+
+// This goes under the pad.
+pub view GuestBar() {
+  <div class="guest-bar">
+    <button disabled={desk.is_blank} on.click={guests.add()}>
+      <Icon name={icons.user_plus}/>
+      "Add to guest list"
+    </button>
+    <button class="link end" on.click={Window.scroll_to("guests")}>
+      <span role="status">"{guests.ids.size.with_noun("guest", "guests")} listed"</span>
+      <Icon name={icons.arrow_down}/>
+    </button>
+  </div>
+}
+
+pub view Gallery() {
+  <section id="guests" class="guests paper light" aria-labelledby="guests-title" tabindex="-1">
+    <hgroup>
+      <h2 id="guests-title">"The Guest List"</h2>
+      <p>"Each piece is {guests.stock.width} × {guests.stock.height} mm, and is shown as it will print."</p>
+    </hgroup>
+    <div class="controls">
+      <fieldset class="segmented" aria-label="Stationery">
+        for stock in Stock.all {
+          <button aria-pressed={stock == guests.stock} on.click={guests.choose(stock)}>{stock.title}</button>
+        }
+      </fieldset>
+    </div>
+    if guests.is_unavailable {
+      <p class="nobody" role="alert">"The browser won't let this page read its guest list."</p>
+    } else if guests.ids.is_empty() and not guests.is_loading {
+      <p class="nobody">"Nobody is invited yet. Write a name, and add it to the guest list."</p>
+    }
+    <ol class="pieces">
+      for id in guests.ids {
+        <li><Tile id={id}/></li>
+      }
+    </ol>
+  </section>
+}
+
+view Tile(id: Text) {
+  live number = (guests.ids.find(id) else 0) + 1
+  live reading = guests.readings.get(id)
+
+  <div class="guest">
+    <div class="piece" style.aspect-ratio="{guests.stock.width} / {guests.stock.height}">
+      if @reading is some(reading) {
+        if reading.guest is some(guest) {
+          <PieceInk piece={guest.likeness.piece(guests.stock)} label="Guest {@number}"/>
+        } else {
+          <p>"This guest couldn't be read, and won't be printed."</p>
+        }
+      } else {
+        <p>"Reading…"</p>
+      }
+    </div>
+    <div class="label">
+      <h3>"{@number}. {@reading?.guest?.likeness.rank.title else "Guest"}"</h3>
+      <button
+        class="ghost icon small"
+        aria-label="Download guest {@number}"
+        disabled={@reading?.guest is none}
+        on.click={guests.download(id)}
+      >
+        <Icon name={icons.download}/>
+      </button>
+    </div>
+    if @reading?.guest is some(guest) { <Remarks guest={guest}/> }
+  </div>
+}
+
+view Remarks(guest: Guest) {
+  live layout = guest.likeness.layout_on(guests.stock)
+
+  if wording.demotion(guest.likeness.rank, @layout) is some(why) {
+    <p class="remark" class.alarm={not @layout.is_legible}>{why}</p>
+  }
+  if guest.lost > 0 { <p class="remark alarm">{wording.left_out(guest.lost)}</p> }
+}

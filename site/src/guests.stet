@@ -1,0 +1,94 @@
+// The guest list, and everything that can be done to it. What it shows is always read back from the
+// shelf, so a guest who's listed has been saved.
+import storage
+import worker
+import widgets/toasts
+import ./desk
+import ./guest { Guest }
+import ./order { Order }
+import ./picture
+import ./shelf { Saved }
+import ./stationery { Stock }
+
+live places = storage.slot("guest order", Order {})
+live choice = storage.slot("stationery", Stock.card)
+live other_tabs = storage.watch(shelf.prefix, on.outside_change: hear_other_tab())
+
+var shelved = Map<Text, Saved>()
+pub var is_loading = true
+pub var is_unavailable = false
+
+// What was found in one version of a guest's file, which is none if it couldn't be read.
+pub data Reading { version: Text, guest: Guest? }
+
+pub var readings = Map<Text, Frozen<Reading>>()
+
+pub live stock = @choice.value
+pub live ids = @places.value.arranged(@shelved.keys())
+pub live unread = @ids.filter(id => @readings.get(id)?.version != @shelved.get(id)?.version)
+
+fn look_at_shelf() {
+  found = await shelf.all()
+  @is_loading = false
+  @is_unavailable = found is none
+  if found is some(files) { @shelved = Map.of(files, it => (it.id, it)) }
+  @readings.retain((id, _) => @shelved.has(id))
+}
+
+task look_at_first { await look_at_shelf() }
+
+action hear_other_tab() {
+  restart if running
+
+  await look_at_shelf()
+}
+
+// Each flourish passes the rules again as it's read. That takes a tenth of a second for an emperor,
+// so a few guests are read at a time, by workers.
+const readers = 3
+
+task read_guests {
+  loop {
+    await until not @unread.is_empty()
+    for id in @unread[..min(readers, @unread.size)] { read_guest(id) }
+    await until not read_guest.running
+  }
+}
+
+action read_guest(id: Text) {
+  overlap if running
+
+  saved = @shelved.get(id) else return
+  text = await Files.read_text(saved.file) else ""
+  found = await worker.run(() => guest.from_text(text)) else guest.from_text(text)
+  @readings[id] = Frozen.of(Reading { version: saved.version, guest: found })
+}
+
+fn complain(text: Str) { toasts.show(text, kind: :error, duration: 0s) }
+
+pub action add() {
+  skip if running
+
+  name = desk.finished_name() else return
+  id = shelf.new_id()
+  if await shelf.swap(id, none, shelf.new_file(guest.text_of(name))) != :saved {
+    complain(
+      "This guest couldn't be saved, so the name is still on the pad. The browser's storage may be full."
+    )
+    return
+  }
+
+  desk.clear_away(name)
+  listed = @ids + [id]
+  @places.change(it => it.take_in(listed))
+  await look_at_shelf()
+}
+
+pub fn choose(chosen: Stock) { @choice.set(chosen) }
+
+pub fn download(id: Str) {
+  shown = @readings.get(id)?.guest else return
+  number = (@ids.find(id) else return) + 1
+  svg = picture.of_piece(shown.likeness.piece(@stock), desk.inkwell)
+  Files.download(Files.from_bytes("guest-{number}-{@stock.name}.svg", "image/svg+xml", svg))
+}

@@ -1,0 +1,54 @@
+// Where the browser keeps the guests. Each has a file of its own, so that saving one can't touch
+// another, and because an emperor takes 140 KB, where all of a page's slots share 5 MB.
+import browser
+import page
+
+pub const prefix = "guest/"
+
+// Each save has a new version, which is kept as the file's name.
+pub data Saved { id: Text, version: Text, file: File }
+
+fn saved_as(id: Str, file: File) -> Saved { Saved { id, version: Files.name(file), file } }
+
+pub fn new_file(text: Str) -> File { Files.from_bytes(page.uuid(), "application/json", text) }
+
+// Ids sort by their age, which gives a place to a guest whose place wasn't saved.
+pub fn new_id() -> Text { "{Clock.now().ms().zero_pad(15)}-{page.uuid()}" }
+
+// These are in order of id, and are none if the browser won't say.
+pub fn all() -> List<Saved>? {
+  files = try await Storage.files(prefix)
+  files.map(((key, file)) => saved_as(key[prefix.size..], file))
+}
+
+pub type Outcome = saved | overtaken | failed
+
+// The browser's lock passes no result on, so each call leaves its own here.
+var outcomes = Map<Text, Outcome>()
+
+// Replaces a guest's file, so long as it still has the version that the caller saw. None stands for
+// no file, so this also adds and removes. The lock keeps other tabs from coming in between.
+pub fn swap(id: Str, seen: Text?, file: File?) -> Outcome {
+  // A browser has locks only on https and localhost.
+  if not navigator.supports("locks") { return await write_if_unchanged(id, seen, file) }
+
+  call = page.uuid()
+  _ = await navigator.locks.request("{prefix}{id}", _ => {
+    outcome = await write_if_unchanged(id, seen, file)
+    @outcomes[call] = outcome
+  }) catch _ { return :failed }
+
+  @outcomes.swap_remove(call) else :failed
+}
+
+fn write_if_unchanged(id: Str, seen: Text?, file: File?) -> Outcome {
+  key = "{prefix}{id}"
+  version: Text? = match await Storage.get_file(key) {
+    :found(stored) => Files.name(stored)
+    :missing => none
+    :failed(_) => return :failed
+  }
+
+  if version != seen { return :overtaken }
+  if await Storage.set_file(key, file) { :saved } else { :failed }
+}
