@@ -1,5 +1,6 @@
 // The guest list, with each piece as it will print.
 import icons { Icon }
+import extra/sortable { Sortable }
 import ./desk
 import ./guest { Guest }
 import ./guests
@@ -25,30 +26,46 @@ pub view Gallery() {
   <section id="guests" class="guests paper light" aria-labelledby="guests-title" tabindex="-1">
     <hgroup>
       <h2 id="guests-title">"The Guest List"</h2>
-      <p>"Each piece is {guests.stock.width} × {guests.stock.height} mm, and is shown as it will print."</p>
+      <p>
+        "Each piece is {guests.stock.width} × {guests.stock.height} mm, and is shown as it will print."
+      </p>
     </hgroup>
     <div class="controls">
       <fieldset class="segmented" aria-label="Stationery">
         for stock in Stock.all {
-          <button aria-pressed={stock == guests.stock} on.click={guests.choose(stock)}>{stock.title}</button>
+          <button aria-pressed={stock == guests.stock} on.click={guests.choose(stock)}>
+            {stock.title}
+          </button>
         }
       </fieldset>
+      if guests.can_take_back {
+        <button on.click={guests.take_back()}>
+          <Icon name={icons.undo_2}/>"Take back the removal"
+        </button>
+      }
     </div>
     if guests.is_unavailable {
       <p class="nobody" role="alert">"The browser won't let this page read its guest list."</p>
     } else if guests.ids.is_empty() and not guests.is_loading {
       <p class="nobody">"Nobody is invited yet. Write a name, and add it to the guest list."</p>
     }
-    <ol class="pieces">
-      for id in guests.ids {
-        <li><Tile id={id}/></li>
-      }
-    </ol>
+    <Sortable
+      class="pieces"
+      items={guests.ids}
+      id={id => copy id}
+      name={id => "guest {guests.number_of(id) else 0}"}
+      label="Guests"
+      flow={:across}
+      by_handle_only={true}
+      on.move={guests.move(value.id, value.before)}
+    >
+      view row(id) { <Tile id={id}/> }
+    </Sortable>
   </section>
 }
 
 view Tile(id: Text) {
-  live number = (guests.ids.find(id) else 0) + 1
+  live number = guests.number_of(id) else 0
   live reading = guests.readings.get(id)
 
   <div class="guest">
@@ -65,17 +82,37 @@ view Tile(id: Text) {
     </div>
     <div class="label">
       <h3>"{@number}. {@reading?.guest?.likeness.rank.title else "Guest"}"</h3>
-      <button
-        class="ghost icon small"
-        aria-label="Download guest {@number}"
+      <Tool
+        label="Move guest {@number} earlier"
+        disabled={@number == 1}
+        on.click={guests.move_earlier(id)}
+      >
+        <Icon name={icons.arrow_left}/>
+      </Tool>
+      <Tool
+        label="Move guest {@number} later"
+        disabled={@number == guests.ids.size}
+        on.click={guests.move_later(id)}
+      >
+        <Icon name={icons.arrow_right}/>
+      </Tool>
+      <Tool
+        label="Download guest {@number}"
         disabled={@reading?.guest is none}
         on.click={guests.download(id)}
       >
         <Icon name={icons.download}/>
-      </button>
+      </Tool>
+      <Tool label="Remove guest {@number}" on.click={guests.remove(id)}>
+        <Icon name={icons.trash_2}/>
+      </Tool>
     </div>
     if @reading?.guest is some(guest) { <Remarks guest={guest}/> }
   </div>
+}
+
+view Tool(label: Str, children: view(), ...button) {
+  <button class="ghost icon small" aria-label={label} data-tip={label} ...>children()</button>
 }
 
 view Remarks(guest: Guest) {

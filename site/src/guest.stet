@@ -13,5 +13,8 @@ pub data Guest { likeness: Likeness, lost: Int }
 pub fn from_text(text: Str) -> Guest? {
   kept = try json.try_decode<Keepsake>(text)
   signature = kept.signature()
-  Guest { likeness: try likeness.of(signature), lost: kept.flourishes.size - signature.flourishes.size }
+  Guest {
+    likeness: try likeness.of(signature),
+    lost: kept.flourishes.size - signature.flourishes.size,
+  }
 }

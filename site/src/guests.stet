@@ -84,11 +84,74 @@ pub action add() {
   await look_at_shelf()
 }
 
+pub fn number_of(id: Str) -> Int? { (try @ids.find(id)) + 1 }
+
+pub fn move(id: Text, before: Text?) {
+  listed = copy @ids
+  @places.change(it => {
+    it.take_in(listed)
+    it.move(id, before)
+  })
+}
+
+pub fn move_earlier(id: Text) {
+  if @ids.find(id) is some(at) and at > 0 { move(id, @ids[at - 1]) }
+}
+
+pub fn move_later(id: Text) {
+  if @ids.find(id) is some(at) { move(id, @ids.get(at + 2)) }
+}
+
+// The guests that this tab has removed, with the latest last.
+var removed = List<Saved>()
+pub live can_take_back = not @removed.is_empty()
+
+pub action remove(id: Text) {
+  skip if running for id
+
+  saved = copy @shelved.get(id) else return
+  number = number_of(id) else return
+  outcome = await shelf.swap(id, saved.version, none)
+  if outcome == :saved { @removed.push(saved) }
+  await look_at_shelf()
+  match outcome {
+    :saved => offer_back(id, number)
+    :overtaken => complain("Guest {number} has only just changed, and so was left alone.")
+    :failed => complain("Guest {number} couldn't be removed.")
+  }
+}
+
+action offer_back(id: Text, number: Int) {
+  restart if running
+
+  if await toasts.show_with_button("Removed guest {number}.", "Take it back") { put_back(id) }
+}
+
+pub fn take_back() {
+  offer_back.stop()
+  if @removed.last() is some(latest) { put_back(latest.id) }
+}
+
+action put_back(id: Text) {
+  skip if running for id
+
+  saved = copy @removed.last_where(it => it.id == id) else return
+  if await shelf.swap(id, none, saved.file) == :failed {
+    complain(
+      "That guest couldn't be saved again. Make some room, and take back the removal before you leave this page."
+    )
+    return
+  }
+
+  @removed.retain(it => it.id != id)
+  await look_at_shelf()
+}
+
 pub fn choose(chosen: Stock) { @choice.set(chosen) }
 
 pub fn download(id: Str) {
   shown = @readings.get(id)?.guest else return
-  number = (@ids.find(id) else return) + 1
+  number = number_of(id) else return
   svg = picture.of_piece(shown.likeness.piece(@stock), desk.inkwell)
   Files.download(Files.from_bytes("guest-{number}-{@stock.name}.svg", "image/svg+xml", svg))
 }

@@ -1,7 +1,7 @@
 import json
 import test_tabs { css, wait }
 import ./hands
-import ./helpers { captions, ink_in, invite, open_desk, pieces, point, reload, shelve }
+import ./helpers { captions, ink_in, invite, open_desk, pieces, point, press, reload, shelve }
 import ./inspector { attributes_in }
 import ./keepsake { Keepsake }
 import ./ranks { Rank }
@@ -144,4 +144,61 @@ test "an order that can't be read loses no guest" {
   tab.store(:local, "guest order", each("[", `{"ids": ["x", "x"]}`))
   reload(tab)
   expect pieces(tab) == both
+}
+
+test "a guest can be moved, and a removed one comes back to its place" {
+  set_time_limit(120s)
+  tab = open_desk()
+  tab.click("C6")
+  (amelia, henry) = (invite(tab, "Amelia"), invite(tab, "Henry", signings: 2))
+  jane = invite(tab, "Lady Jane", signings: 8)
+  expect tab.is_disabled("Move guest 1 earlier") and tab.is_disabled("Move guest 3 later")
+  press(tab, "Move guest 3 earlier")
+  press(tab, "Remove guest 1")
+  expect pieces(tab) == [jane, henry] and tab.has_text(css(".toast"), "Removed guest 1.")
+  press(tab, each("Take it back", "Take back the removal"))
+  expect pieces(tab) == [amelia, jane, henry] and tab.count(css(".toast")) == 0
+  expect not tab.is_visible("Take back the removal")
+  reload(tab)
+  expect captions(tab) == ["1. As written", "2. Emperor", "3. Notary"]
+  press(tab, "Move guest 1 later")
+  press(tab, "Move guest 2 later")
+  expect pieces(tab) == [jane, henry, amelia]
+  expect invite(tab, "Henry") == pieces(tab)[3]
+}
+
+test "a guest can be taken to another place by its handle" {
+  set_time_limit(120s)
+  tab = open_desk()
+  added = Sample.all.map(sample => invite(tab, sample.title))
+  tab.press_in(css(".pieces > li:nth-child(1) > button"), "space")
+  for key in ["right", "right", "space"] { tab.press(key) }
+  reload(tab)
+  expect pieces(tab) == [added[1], added[2], added[0]]
+}
+
+test "every removal can be taken back, long afterward and whatever another tab has done" {
+  set_time_limit(120s)
+  (first, second) = (open_desk(), open_desk())
+  added = Sample.all.map(sample => invite(first, sample.title))
+  press(first, "Remove guest 3")
+  press(first, "Remove guest 1")
+  expect pieces(second) == [added[1]]
+  second.click("Fine")
+  fourth = invite(second, "Amelia")
+  wait(1m)
+  for _ in 0..2 { press(first, "Take back the removal") }
+  for tab in [first, second] { expect pieces(tab) == added + [fourth] }
+}
+
+test "a removal that can't be taken back for want of room can be once there is some" {
+  tab = open_desk()
+  amelia = invite(tab, "Amelia")
+  press(tab, "Remove guest 1")
+  tab.set_storage_full(true)
+  press(tab, "Take back the removal")
+  expect pieces(tab).is_empty() and tab.has_text(css(".toast"), "couldn't be saved again")
+  tab.set_storage_full(false)
+  press(tab, "Take back the removal")
+  expect pieces(tab) == [amelia]
 }

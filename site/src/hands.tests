@@ -38,7 +38,10 @@ pub fn half_size(sample: Sample) -> List<Stroke> {
 // A name as wide as the pad, whose small letters are only 19 high.
 pub fn tiny() -> List<Stroke> {
   middle = at(500.0, 360.0)
-  moved(samples.joined_up("Lady Amelia Hermiana Adelaide Lindemann"), it => middle + (it - middle) * 0.29)
+  moved(
+    samples.joined_up("Lady Amelia Hermiana Adelaide Lindemann"),
+    it => middle + (it - middle) * 0.29,
+  )
 }
 
 // The baselines are at 240 and 440.

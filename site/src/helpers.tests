@@ -41,8 +41,7 @@ pub fn invite(tab: BrowserTab, name: Str, signings: Int = 0) -> List<Text> {
   tab.click(name)
   sign(tab, times: signings)
   drawn = ink_in(tab, ".camera")
-  tab.click("Add to guest list")
-  wait(1s)
+  press(tab, "Add to guest list")
   drawn
 }
 
@@ -65,5 +64,11 @@ pub fn shelve(tab: BrowserTab, texts: [Text]) {
 
 pub fn reload(tab: BrowserTab) {
   tab.reload()
+  wait(1s)
+}
+
+// Presses a button, and waits for the guest list to be saved and read back.
+pub fn press(tab: BrowserTab, button: Str) {
+  tab.click(button)
   wait(1s)
 }

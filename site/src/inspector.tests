@@ -113,7 +113,12 @@ pub fn tails(signature: Signature, height: F64) -> Int {
 // The box round the ink of a piece's SVG file, outline and all, in millimeters. It comes with the
 // number of those that a point is drawn as.
 pub fn ink_on(svg: Str) -> (Bounds, F64) {
-  words = attributes_in(svg, "transform")[0].replace("(", " ").replace(")", " ").words().list().map(it => copy it)
+  words = attributes_in(svg, "transform")[0]
+    .replace("(", " ")
+    .replace(")", " ")
+    .words()
+    .list()
+    .map(it => copy it)
   expect words.size == 5 and words[0] == "translate" and words[3] == "scale"
   [x, y, scale] = words.filter_map(it => it.to_float()) else panic("it's only moved and scaled")
   rim = (attributes_in(svg, "stroke-width")[0].to_float() else panic("no outline")) / 2.0

@@ -36,7 +36,9 @@ pub fn swap(id: Str, seen: Text?, file: File?) -> Outcome {
   _ = await navigator.locks.request("{prefix}{id}", _ => {
     outcome = await write_if_unchanged(id, seen, file)
     @outcomes[call] = outcome
-  }) catch _ { return :failed }
+  }) catch _ {
+    return :failed
+  }
 
   @outcomes.swap_remove(call) else :failed
 }

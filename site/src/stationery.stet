@@ -33,11 +33,11 @@ pub table Inkwell | title: Str          | letters: Literal | flourishes: Literal
 }
 
 // These are in millimeters. An envelope's top margin leaves room for the stamp.
-pub table Stock | title: Str | width: Int | height: Int | margin: Int | top_margin: Int {
-  card | "Place card" | 90 | 50 | 5 | 5
-  c6 | "C6" | 162 | 114 | 10 | 30
-  dl | "DL" | 220 | 110 | 10 | 30
-  a7 | "US A7" | 184 | 133 | 10 | 30
+pub table Stock | title: Str   | width: Int | height: Int | margin: Int | top_margin: Int {
+  card          | "Place card" | 90         | 50          | 5           | 5
+  c6            | "C6"         | 162        | 114         | 10          | 30
+  dl            | "DL"         | 220        | 110         | 10          | 30
+  a7            | "US A7"      | 184        | 133         | 10          | 30
 }
 
 pub Stock is Json
