@@ -58,6 +58,8 @@ h1 em { color: var(--gold) }
     "toolbar tools" auto
     "guest-bar guest-bar" auto / minmax(0, 1fr) 18.5rem;
   gap: 0.75rem 2rem;
+  outline: none;
+  scroll-margin: 1rem;
 }
 
 .pad { grid-area: pad; position: relative; align-self: start; user-select: none }
@@ -114,6 +116,7 @@ h1 em { color: var(--gold) }
   gap: 0.5rem 0.75rem;
   align-items: center;
 }
+.guest-bar p { margin: 0; color: var(--muted-foreground) }
 .guest-bar .end { margin-inline-start: auto }
 
 .standing {
@@ -310,6 +313,7 @@ h1 em { color: var(--gold) }
   background: #fff;
   box-shadow: 0 1px 2px #4d412b55, 0 5px 14px #4d412b30;
 }
+.opened .piece { outline: 2px solid #c9ae72; outline-offset: 3px }
 .piece > svg { width: 100%; height: 100% }
 .piece > p { place-self: center; padding: 1rem; font-style: italic; text-align: center }
 .label { display: flex; align-items: center; margin-top: 0.4rem }

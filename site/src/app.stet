@@ -52,7 +52,7 @@ view Page() {
       <h1>"An " <em>"Ever Grander"</em> " Signature"</h1>
       <p>"Write a name once. Then sign it again and again, and watch it rise in the world."</p>
     </header>
-    <div class="desk">
+    <div id="desk" class="desk" tabindex="-1">
       <Pad/>
       <Standing/>
       <Toolbar/>

@@ -46,7 +46,7 @@ task own_up_to_losses {
 
 fn warn(text: Str) { toasts.show(text, kind: :warning, duration: 0s) }
 
-fn keep() { @kept.set(keepsake.of(@work, @inkwell)) }
+fn keep() { @kept.set(keepsake.of(@work, @inkwell, guest: @folio.guest)) }
 
 // An empty desk has only its nib to keep, and that mustn't replace a name from another tab.
 fn keep_nib() {
@@ -98,6 +98,13 @@ pub fn clear_away(saved: Signature) {
   _ = @folio.begin_again([])
   keep()
   settle()
+}
+
+pub fn open(saved: Signature, guest: Text) {
+  change(it => {
+    it.open(saved, guest)
+    true
+  })
 }
 
 pub fn change_nib(cut: Cut) { change(it => it.change_nib(cut.nib())) }

@@ -9,21 +9,34 @@ import ./scribe { Rejection, has_grown }
 import ./signature { Signature, Stroke }
 import ./wording
 
-pub type Folio { pub readonly signature: Signature, history: History<Signature> }
+// Undo brings back whose name it was too, or Keep changes could give one guest another's name.
+data State { signature: Signature, guest: Text? }
+
+// `guest` is the id of the guest that the name was opened from.
+pub type Folio {
+  pub readonly signature: Signature,
+  pub readonly guest: Text?,
+  history: History<State>,
+}
   // However a Folio was made, it has room for every step, so Undo forgets none.
   claim @history.max_steps == Size.largest()
   // No stroke is altered or lost, and once a name is signed, its nib and strokes are fixed.
-  claim every pub method except [begin_again, undo, redo] {
+  claim every pub method except [begin_again, open, undo, redo] {
     keeps_handwriting(@signature, old @signature)
   }
   // No flourish is altered or lost either, unless it's to be tried again.
-  claim every pub method except [begin_again, undo, redo, try_another] {
+  claim every pub method except [begin_again, open, undo, redo, try_another] {
     keeps_flourishes(@signature, old @signature, (old @signature).rank())
   }
-  // Whatever changes the signature, Undo brings it back exactly.
-  claim every pub method except [undo] {
-    @signature == old @signature or @undone() == old @signature
+  // Whatever changes the signature, Undo brings it back exactly. Opening a guest takes a step more
+  // for each signing.
+  claim every pub method except [open, undo] {
+    @state() == (old self).state() or @undone() == (old self).state()
   }
+  // Working on a name never makes it another guest's.
+  claim every pub method except [begin_again, open, undo, redo] { @guest == old @guest }
+
+fn Folio.state(self) -> State { State { signature: @signature, guest: @guest } }
 
 spec fn keeps_handwriting(now: Signature, before: Signature) -> Bool {
   (every i, stroke in before.strokes { now.strokes.get(i) == stroke })
@@ -55,15 +68,34 @@ pub fn Folio.new(kept: Keepsake) -> Folio {
   claim result.signature == kept.signature()
 
   signature = kept.signature()
+  guest = if signature.strokes.is_empty() { none } else { kept.guest }
+  var history = History<State>.new(max_steps: Size.largest())
+  for step in steps_up_to(signature) { history.record(State { signature: step, guest }) }
+  Folio { signature, guest, history }
+}
+
+// The name as it was before each of its signings, with the unsigned name first.
+fn steps_up_to(signature: Signature) -> List<Signature> {
+  claim result.is_empty() == signature.flourishes.is_empty()
+
   var earlier = copy signature, steps = List<Signature>()
   while not earlier.flourishes.is_empty() {
     earlier.take_back()
     steps.push(earlier)
   }
 
-  var history = History<Signature>.new(max_steps: Size.largest())
-  for step in steps.reversed() { history.record(step) }
-  Folio { signature, history }
+  steps.reversed()
+}
+
+// A guest is copied as if it were written and then signed, so that its signings can be undone too.
+pub fn Folio.open(edit self, take signature: Signature, guest: Text) {
+  claim @signature == signature and @guest == guest
+  claim if signature.flourishes.is_empty() {
+    @state() == (old self).state() or @undone() == (old self).state()
+  }
+
+  for step in steps_up_to(signature) { _ = @change_to(step, guest) }
+  _ = @change_to(signature, guest)
 }
 
 // Each of the changes below says whether it made any difference.
@@ -71,8 +103,9 @@ pub fn Folio.new(kept: Keepsake) -> Folio {
 pub fn Folio.begin_again(edit self, take strokes: List<Stroke>) -> Bool {
   claim @signature.strokes == strokes and @signature.flourishes.is_empty()
   claim @signature.nib == old @signature.nib
+  claim @guest is none
 
-  @change_to(Signature(@signature.nib, strokes))
+  @change_to(Signature(@signature.nib, strokes), none)
 }
 
 pub fn Folio.write(edit self, stroke: Stroke) -> Bool {
@@ -81,7 +114,8 @@ pub fn Folio.write(edit self, stroke: Stroke) -> Bool {
     @signature.strokes == old @signature.strokes + [stroke]
   }
 
-  @signature.rank() == :plain and @begin_again(@signature.strokes + [stroke])
+  @signature.rank() == :plain
+    and @change_to(Signature(@signature.nib, @signature.strokes + [stroke]), copy @guest)
 }
 
 // Another nib would alter a signed name, and change which of its flourishes' lines are thick.
@@ -89,7 +123,7 @@ pub fn Folio.change_nib(edit self, nib: Nib) -> Bool {
   claim @signature.strokes == old @signature.strokes
   claim if (old @signature).rank() == :plain { @signature.nib == nib }
 
-  @signature.rank() == :plain and @change_to(Signature(nib, @signature.strokes))
+  @signature.rank() == :plain and @change_to(Signature(nib, @signature.strokes), copy @guest)
 }
 
 // Returns the drafts that were rejected, or none if nothing could be added.
@@ -133,13 +167,17 @@ fn Folio.promote(edit self, take signature: Signature, rank: Rank, seed: Int) ->
 
   rejected = scribe.sign_as(edit signature, rank, seed)
   if signature.rank() != rank { return none }
-  _ = @change_to(signature)
+  _ = @change_to(signature, copy @guest)
   rejected
 }
 
-fn Folio.change_to(edit self, take signature: Signature) -> Bool {
-  if signature == @signature { return false }
-  @history.record(replace(edit @signature, signature))
+fn Folio.change_to(edit self, take signature: Signature, take guest: Text?) -> Bool {
+  if signature == @signature and guest == @guest { return false }
+  @history.record(State {
+    signature: replace(edit @signature, signature),
+    guest: replace(edit @guest, guest),
+  })
+
   true
 }
 
@@ -147,27 +185,38 @@ pub fn Folio.can_undo(self) -> Bool { @history.can_undo() }
 pub fn Folio.can_redo(self) -> Bool { @history.can_redo() }
 
 pub fn Folio.undo(edit self) -> Bool {
-  claim @signature == (old self).undone()
-  claim if result { @redone() == old @signature } else { @signature == old @signature }
+  claim @state() == (old self).undone()
+  claim if result { @redone() == (old self).state() } else { @state() == (old self).state() }
 
-  @history.undo(edit @signature)
+  var state = @state()
+  has_changed = @history.undo(edit state)
+  @become(state)
+  has_changed
 }
 
 pub fn Folio.redo(edit self) -> Bool {
-  claim @signature == (old self).redone()
+  claim @state() == (old self).redone()
 
-  @history.redo(edit @signature)
+  var state = @state()
+  has_changed = @history.redo(edit state)
+  @become(state)
+  has_changed
+}
+
+fn Folio.become(edit self, state: State) {
+  @signature = state.signature
+  @guest = state.guest
 }
 
 // What Undo and Redo would bring back. These are only for the claims.
-fn Folio.undone(self) -> Signature {
-  var history = copy @history, signature = copy @signature
-  history.undo(edit signature)
-  signature
+fn Folio.undone(self) -> State {
+  var history = copy @history, state = @state()
+  history.undo(edit state)
+  state
 }
 
-fn Folio.redone(self) -> Signature {
-  var history = copy @history, signature = copy @signature
-  history.redo(edit signature)
-  signature
+fn Folio.redone(self) -> State {
+  var history = copy @history, state = @state()
+  history.redo(edit state)
+  state
 }

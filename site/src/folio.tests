@@ -181,3 +181,15 @@ test "each try at a baron extends an end that the knight's signature had" {
     expect not inspector.extensions(knight, folio.signature).is_empty()
   }
 }
+
+test "a guest that's opened can be undone to its handwriting, written on, and is still that guest" {
+  var folio = signed(1)
+  (before, guest) = (copy folio.signature, hands.signed_as(Sample.henry.strokes(), :notary))
+  folio.open(guest, "henry")
+  for earlier in signings_before(guest).reversed() {
+    expect folio.undo() and folio.signature == earlier and folio.guest == "henry"
+  }
+
+  expect folio.write(hands.through([(800.0, 260.0), (800.0, 340.0)])) and folio.guest == "henry"
+  expect folio.undo() and folio.undo() and folio.signature == before and folio.guest is none
+}

@@ -15,6 +15,19 @@ pub view GuestBar() {
       <Icon name={icons.user_plus}/>
       "Add to guest list"
     </button>
+    if guests.opened is some(saved) {
+      <button on.click={guests.keep_changes()}><Icon name={icons.check}/>"Keep changes"</button>
+      <p role="status">
+        "This is a copy of guest {guests.number_of(saved.id) else 0}"
+        if guests.opened_has_changed {
+          ", who has changed since. Keep changes would replace that."
+        } else {
+          "."
+        }
+      </p>
+    } else if desk.folio.guest is not none and not guests.is_loading {
+      <p role="status">"This is a copy of a guest who's no longer listed."</p>
+    }
     <button class="link end" on.click={Window.scroll_to("guests")}>
       <span role="status">"{guests.ids.size.with_noun("guest", "guests")} listed"</span>
       <Icon name={icons.arrow_down}/>
@@ -68,7 +81,7 @@ view Tile(id: Text) {
   live number = guests.number_of(id) else 0
   live reading = guests.readings.get(id)
 
-  <div class="guest">
+  <div class="guest" class.opened={desk.folio.guest == id}>
     <div class="piece" style.aspect-ratio="{guests.stock.width} / {guests.stock.height}">
       if @reading is some(reading) {
         if reading.guest is some(guest) {
@@ -82,6 +95,14 @@ view Tile(id: Text) {
     </div>
     <div class="label">
       <h3>"{@number}. {@reading?.guest?.likeness.rank.title else "Guest"}"</h3>
+      <button
+        class="small"
+        aria-label="Open guest {@number}"
+        disabled={@reading?.guest is none}
+        on.click={guests.open(id)}
+      >
+        "Open"
+      </button>
       <Tool
         label="Move guest {@number} earlier"
         disabled={@number == 1}

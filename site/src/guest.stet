@@ -7,6 +7,8 @@ import ./signature { Signature }
 // The ink is chosen for the whole list, so a guest's own is never used.
 pub fn text_of(signature: Signature) -> Text { json.encode(keepsake.of(signature, :black)) }
 
+pub fn signature_in(text: Str) -> Signature? { (try json.try_decode<Keepsake>(text)).signature() }
+
 // `lost` is how many saved flourishes broke a rule, and were left out.
 pub data Guest { likeness: Likeness, lost: Int }
 

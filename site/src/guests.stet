@@ -84,6 +84,48 @@ pub action add() {
   await look_at_shelf()
 }
 
+// The version that this tab last opened or kept, of each guest that it has worked on.
+var worked_on = Map<Text, Text>()
+
+// The guest whose name is on the pad, unless it has been removed.
+pub live opened = @shelved.get(desk.folio.guest else "")
+
+pub live opened_has_changed =
+  @opened is some(saved) and @worked_on.get(saved.id) is some(seen) and seen != saved.version
+
+pub action open(id: Text) {
+  restart if running
+
+  saved = copy @shelved.get(id) else return
+  name = guest.signature_in(await Files.read_text(saved.file) else "") else {
+    complain("That guest couldn't be opened. Please try again.")
+    return
+  }
+
+  desk.open(name, id)
+  @worked_on[id] = saved.version
+  Window.scroll_to("desk")
+  Window.focus("desk")
+}
+
+pub action keep_changes() {
+  skip if running
+
+  saved = copy @opened else return
+  file = shelf.new_file(guest.text_of(desk.finished_name() else return))
+  outcome = await shelf.swap(saved.id, saved.version, file)
+  if outcome == :saved { @worked_on[saved.id] = Files.name(file) }
+  await look_at_shelf()
+  match outcome {
+    :saved => toasts.show("Kept the changes.", kind: :success)
+    :overtaken =>
+      complain("This guest has only just been changed or removed, so nothing was replaced.")
+    :failed => complain(
+      "The changes couldn't be saved, but they're still on the pad. The browser's storage may be full."
+    )
+  }
+}
+
 pub fn number_of(id: Str) -> Int? { (try @ids.find(id)) + 1 }
 
 pub fn move(id: Text, before: Text?) {

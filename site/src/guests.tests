@@ -1,7 +1,7 @@
 import json
 import test_tabs { css, wait }
 import ./hands
-import ./helpers { captions, ink_in, invite, open_desk, pieces, point, press, reload, shelve }
+import ./helpers { captions, ink_in, invite, open_desk, pieces, point, press, reload, shelve, sign }
 import ./inspector { attributes_in }
 import ./keepsake { Keepsake }
 import ./ranks { Rank }
@@ -201,4 +201,79 @@ test "a removal that can't be taken back for want of room can be once there is s
   tab.set_storage_full(false)
   press(tab, "Take back the removal")
   expect pieces(tab) == [amelia]
+}
+
+test "an opened guest is unchanged until Keep changes replaces it, in its place" {
+  set_time_limit(120s)
+  tab = open_desk()
+  tab.click("C6")
+  added = [invite(tab, "Amelia"), invite(tab, "Henry", signings: 4), invite(tab, "Lady Jane")]
+  expect not tab.is_visible("Keep changes")
+  press(tab, "Open guest 2")
+  expect ink_in(tab, ".camera") == added[1] and tab.is_visible("This is a copy of guest 2.")
+  sign(tab)
+  baron = ink_in(tab, ".camera")
+  if each(false, true) { reload(tab) }
+  expect pieces(tab) == added and captions(tab)[1] == "2. Knight"
+  press(tab, "Keep changes")
+  expect pieces(tab) == [added[0], baron, added[2]] and captions(tab)[1] == "2. Baron"
+  expect tab.is_visible("This is a copy of guest 2.")
+  for button in ["Open guest 2", "New name"] { press(tab, button) }
+  expect not tab.is_visible("Keep changes")
+  reload(tab)
+  expect pieces(tab) == [added[0], baron, added[2]]
+}
+
+test "an opened guest's signings can be undone, and under them is the name that was on the pad" {
+  set_time_limit(120s)
+  tab = open_desk()
+  tab.click("Poster")
+  _ = invite(tab, "Henry", signings: 2)
+  for control in ["Fine", "Amelia"] { tab.click(control) }
+  amelia = ink_in(tab, ".camera")
+  press(tab, "Open guest 1")
+  for title in ["Clerk", "As written"] {
+    tab.click("Undo")
+    expect tab.texts(css(".standing h2")) == [title] and tab.is_visible("Keep changes")
+  }
+
+  expect tab.attribute("Poster", "aria-pressed") == "true"
+  tab.click("Undo")
+  expect ink_in(tab, ".camera") == amelia and not tab.is_visible("Keep changes")
+}
+
+test "Keep changes follows the name on the pad, wherever its guest has been moved" {
+  set_time_limit(120s)
+  tab = open_desk()
+  (_, henry) = (invite(tab, "Amelia"), invite(tab, "Henry"))
+  for button in ["Open guest 1", "Fine", "Open guest 2", "Lady Jane"] { press(tab, button) }
+  expect not tab.is_visible("Keep changes")
+  for button in ["Undo", "Undo", "Move guest 1 later", "Keep changes"] { press(tab, button) }
+  expect tab.attribute("Fine", "aria-pressed") == "true"
+  expect pieces(tab) == [henry, ink_in(tab, ".camera")]
+}
+
+test "a tab is told if another changes the guest that it has open, and can't keep a removed one" {
+  set_time_limit(120s)
+  (first, second) = (open_desk(), open_desk())
+  henry = invite(first, "Henry")
+  press(first, "Open guest 1")
+  for button in ["Open guest 1", "Sign as a Clerk", "Keep changes"] { press(second, button) }
+  expect first.has_text(css(".guest-bar"), "who has changed since")
+    and captions(first) == ["1. Clerk"]
+  press(second, "Remove guest 1")
+  expect first.has_text(css(".guest-bar"), "no longer listed")
+    and not first.is_visible("Keep changes")
+  press(first, "Add to guest list")
+  expect pieces(second) == [henry]
+}
+
+test "changes that can't be saved stay on the pad, and the guest stays as it was" {
+  tab = open_desk()
+  henry = invite(tab, "Henry")
+  for button in ["Open guest 1", "Sign as a Clerk"] { press(tab, button) }
+  tab.set_storage_full(true)
+  press(tab, "Keep changes")
+  expect tab.has_text(css(".toast"), "The changes couldn't be saved")
+  expect pieces(tab) == [henry] and tab.texts(css(".standing h2")) == ["Clerk"]
 }

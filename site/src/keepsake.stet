@@ -5,20 +5,22 @@ import ./notches
 import ./signature { Flourish, Signature, Stroke, accepts_the_next, is_begun_as }
 import ./stationery { Cut, Inkwell }
 
+// `guest` is the id of the guest that the pad's name was opened from.
 pub data Keepsake {
   cut: Cut = Cut {},
   inkwell: Inkwell = :crimson,
   strokes: List<Stroke> = [],
   flourishes: List<Flourish> = [],
+  guest: Text? = none,
 }
 
 pub Keepsake is Json
 
-pub fn of(signature: Signature, inkwell: Inkwell) -> Keepsake {
+pub fn of(signature: Signature, inkwell: Inkwell, guest: Text? = none) -> Keepsake {
   claim result.strokes == signature.strokes and result.flourishes == signature.flourishes
 
   cut = stationery.cut_of(signature.nib)
-  Keepsake { cut, inkwell, strokes: signature.strokes, flourishes: signature.flourishes }
+  Keepsake { cut, inkwell, strokes: signature.strokes, flourishes: signature.flourishes, guest }
 }
 
 // Whether this is the keepsake of a name that a pen wrote, with one of the page's nibs.
