@@ -289,6 +289,10 @@ h1 em { color: var(--gold) }
   margin-top: 1.5rem;
 }
 .controls fieldset { margin: 0 }
+.everyone { display: flex; gap: 0.5rem; align-items: center; white-space: nowrap }
+.everyone label, .everyone select { width: auto; margin: 0 }
+.progress { display: grid; gap: 0.3rem; justify-items: center; margin-top: 0.75rem; text-align: center }
+.progress progress { width: min(100%, 24rem) }
 .guests .nobody {
   margin-top: 1.5rem;
   padding: 2.5rem 1rem;

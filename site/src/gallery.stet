@@ -2,9 +2,11 @@
 import icons { Icon }
 import extra/sortable { Sortable }
 import ./desk
+import ./everyone
 import ./guest { Guest }
 import ./guests
 import ./ink { PieceInk }
+import ./ranks { Rank }
 import ./stationery { Stock }
 import ./wording
 
@@ -51,11 +53,18 @@ pub view Gallery() {
           </button>
         }
       </fieldset>
+      <SignEveryone/>
       if guests.can_take_back {
         <button on.click={guests.take_back()}>
           <Icon name={icons.undo_2}/>"Take back the removal"
         </button>
       }
+    </div>
+    <div class="progress">
+      if everyone.sign.running and everyone.progress is some(now) {
+        <progress aria-label="Guests signed" max={now.due} value={now.done}></progress>
+      }
+      <p role="status">{everyone.progress?.report(everyone.sign.running) else ""}</p>
     </div>
     if guests.is_unavailable {
       <p class="nobody" role="alert">"The browser won't let this page read its guest list."</p>
@@ -75,6 +84,28 @@ pub view Gallery() {
       view row(id) { <Tile id={id}/> }
     </Sortable>
   </section>
+}
+
+view SignEveryone() {
+  var rank = Rank.knight
+
+  <div class="everyone">
+    if everyone.sign.running {
+      <button disabled={everyone.is_stopping} on.click={everyone.stop()}>
+        <Icon name={icons.square}/>"Stop"
+      </button>
+    } else {
+      <button disabled={not guests.is_ready} on.click={everyone.sign(@rank)}>
+        <Icon name={icons.pen_tool}/>"Sign everyone"
+      </button>
+    }
+    <label for="up-to">"up to"</label>
+    <select id="up-to" value={edit @rank} disabled={everyone.sign.running}>
+      for choice in Rank.all[1..] {
+        <option value={choice.name}>{choice.title}</option>
+      }
+    </select>
+  </div>
 }
 
 view Tile(id: Text) {

@@ -14,7 +14,7 @@ live places = storage.slot("guest order", Order {})
 live choice = storage.slot("stationery", Stock.card)
 live other_tabs = storage.watch(shelf.prefix, on.outside_change: hear_other_tab())
 
-var shelved = Map<Text, Saved>()
+pub var shelved = Map<Text, Saved>()
 pub var is_loading = true
 pub var is_unavailable = false
 
@@ -25,9 +25,10 @@ pub var readings = Map<Text, Frozen<Reading>>()
 
 pub live stock = @choice.value
 pub live ids = @places.value.arranged(@shelved.keys())
-pub live unread = @ids.filter(id => @readings.get(id)?.version != @shelved.get(id)?.version)
+live unread = @ids.filter(id => @readings.get(id)?.version != @shelved.get(id)?.version)
+pub live is_ready = not @ids.is_empty() and @unread.is_empty()
 
-fn look_at_shelf() {
+pub fn look_at_shelf() {
   found = await shelf.all()
   @is_loading = false
   @is_unavailable = found is none

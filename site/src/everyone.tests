@@ -1,0 +1,112 @@
+import test_tabs { BrowserTab, becomes_true, css, role, wait }
+import ./hands
+import ./helpers { captions, ink_in, open_desk, pieces, press, reload, shapes, shelve }
+import ./inspector
+import ./samples { Sample }
+
+with test_tabs
+
+fn saved(sample: Sample, rank: Rank) -> Text {
+  guest.text_of(hands.signed_as(sample.strokes(), rank))
+}
+
+fn files(tab: BrowserTab, count: Size) -> List<Text> {
+  List.filled_by(count, i => tab.stored_file("guest/{i.zero_pad(3)}")?.text() else "")
+}
+
+fn begin(tab: BrowserTab, rank: Rank) {
+  tab.type("up to", rank.title)
+  tab.click("Sign everyone")
+}
+
+fn report(tab: BrowserTab) -> Text { tab.texts(css(".progress p")).join("") }
+
+test "everyone below a knight becomes one and keeps what it had, and a second time changes nothing" {
+  set_time_limit(120s)
+  tab = open_desk()
+  expect tab.is_disabled("Sign everyone")
+  before = [saved(:amelia, :plain), saved(:henry, :notary), saved(:lady_jane, :emperor)]
+  shelve(tab, before)
+  begin(tab, :knight)
+  wait(1s)
+  expect captions(tab) == ["1. Knight", "2. Knight", "3. Emperor"]
+  expect report(tab) == "Signed 2 of 2 guests up to Knight."
+  after = files(tab, 3)
+  expect after[2] == before[2]
+  for i in 0..2 {
+    (some(was), some(now)) =
+      (guest.signature_in(before[i]), guest.signature_in(after[i])) else panic("both can be read")
+    expect now.strokes == was.strokes and now.flourishes_at(was.rank()) == was.flourishes
+    expect Rank.all[1..5].all(rank => now.flourishes.any(it => it.rank == rank))
+    expect inspector.blots(now) == 0 and inspector.trespasses(now) == 0
+  }
+
+  press(tab, "Sign everyone")
+  expect files(tab, 3) == after and report(tab) == "Nobody is below a Knight."
+}
+
+test "it shows how far it has got, and Stop keeps those who are done" {
+  set_time_limit(120s)
+  tab = open_desk()
+  shelve(tab, List.filled(6, saved(:henry, :plain)))
+  begin(tab, :notary)
+  while report(tab) != "Signed 2 of 6 guests up to Notary so far." { wait(2ms) }
+  expect tab.count(role(:progressbar)) == 1
+  press(tab, "Stop")
+  expect report(tab) == "Stopped after signing 2 of 6 guests up to Notary."
+  reload(tab)
+  expect captions(tab).map(it => it.ends_with("Notary")) == [true, true, false, false, false, false]
+}
+
+test "it stops and says so if a guest can't be saved" {
+  set_time_limit(120s)
+  tab = open_desk()
+  before = [saved(:henry, :plain), saved(:amelia, :plain)]
+  shelve(tab, before)
+  tab.set_storage_full(true)
+  begin(tab, :clerk)
+  wait(1s)
+  expect report(tab).contains("couldn't be saved") and files(tab, 2) == before
+}
+
+test "a guest that another tab removes or replaces while it's being signed isn't brought back" {
+  set_time_limit(120s)
+  (first, second) = (open_desk(), open_desk())
+  shelve(first, [saved(:henry, :plain), saved(:amelia, :plain), saved(:lady_jane, :plain)])
+  reload(second)
+  for button in ["Open guest 2", "Poster", "Sign as a Clerk"] { press(second, button) }
+  wait(3s)
+  poster = ink_in(second, ".camera")
+  begin(first, :clerk)
+  wait(Duration.from_ms(each(0, 5)))
+  second.click("Remove guest 1")
+  wait(10ms)
+  second.click("Keep changes")
+  wait(1s)
+  for tab in [first, second] {
+    expect captions(tab) == ["1. Clerk", "2. Clerk"] and pieces(tab)[0] == poster
+  }
+}
+
+test "when two tabs sign everyone at once, no signing that was saved is replaced" {
+  set_time_limit(120s)
+  (first, second) = (open_desk(), open_desk())
+  shelve(first, [saved(:henry, :plain), saved(:amelia, :plain)])
+  reload(second)
+  begin(first, :clerk)
+  begin(second, :notary)
+  var seen = files(first, 2)
+  for _ in 0..20 {
+    wait(4ms)
+    now = files(first, 2)
+    for i in 0..2 {
+      (some(was), some(is_now)) =
+        (guest.signature_in(seen[i]), guest.signature_in(now[i])) else panic("both can be read")
+      expect is_now.flourishes_at(was.rank()) == was.flourishes
+    }
+
+    seen = now
+  }
+
+  for tab in [first, second] { expect captions(tab) == ["1. Notary", "2. Notary"] }
+}
