@@ -1,67 +1,10 @@
 #!/usr/bin/env node
 // Stet's page tests have no stylus, so this writes on the built site with Chromium's own.
 import assert from "node:assert/strict";
-import { spawn } from "node:child_process";
-import { once } from "node:events";
-import fs from "node:fs";
-import http from "node:http";
-import os from "node:os";
-import path from "node:path";
 import { setTimeout as sleep } from "node:timers/promises";
+import { openTab, quit } from "./support/chromium.mjs";
 
-const types = { ".html": "text/html", ".js": "text/javascript", ".css": "text/css" };
-const server = http.createServer((request, response) => {
-  const { pathname } = new URL(request.url, address);
-  const file = path.join(process.env.SITE, pathname === "/" ? "index.html" : pathname);
-  if (!fs.existsSync(file)) return response.writeHead(404).end();
-  response.writeHead(200, { "content-type": types[path.extname(file)] ?? "text/plain" });
-  response.end(fs.readFileSync(file));
-});
-await once(server.listen(0, "127.0.0.1"), "listening");
-const address = `http://127.0.0.1:${server.address().port}/`;
-
-// Root can't have Chromium's sandbox.
-const profile = fs.mkdtempSync(path.join(os.tmpdir(), "stylus-"));
-const flags = ["--headless", "--remote-debugging-pipe", "--window-size=1300,1000"];
-if (process.getuid?.() === 0) flags.push("--no-sandbox");
-const browser = spawn(process.env.CHROME_PATH ?? "chromium", [...flags, `--user-data-dir=${profile}`], {
-  stdio: ["ignore", "ignore", "ignore", "pipe", "pipe"],
-});
-
-const replies = new Map();
-let unread = "", sessionId;
-browser.stdio[4].on("data", (chunk) => {
-  const messages = (unread + chunk).split("\0");
-  unread = messages.pop();
-  for (const message of messages.map((text) => JSON.parse(text))) replies.get(message.id)?.(message);
-});
-
-async function send(method, params = {}) {
-  const id = replies.size + 1;
-  const reply = new Promise((resolve) => replies.set(id, resolve));
-  browser.stdio[3].write(JSON.stringify({ id, method, params, sessionId }) + "\0");
-  const { result, error } = await reply;
-  assert.equal(error, undefined);
-  return result;
-}
-
-// Asks the page, once it has drawn what it was sent.
-async function ask(question, ...values) {
-  const drawn = "new Promise((go) => requestAnimationFrame(() => requestAnimationFrame(go)))";
-  const expression = `${drawn}.then(() => (${question})(...${JSON.stringify(values)}))`;
-  const answer = await send("Runtime.evaluate", { expression, awaitPromise: true, returnByValue: true });
-  assert.equal(answer.exceptionDetails, undefined);
-  return answer.result.value;
-}
-
-async function load() {
-  await send("Page.navigate", { url: address });
-  for (let tries = 0; tries < 300; tries++) {
-    if (await ask(() => !!document.querySelector(".pad")).catch(() => false)) return;
-    await sleep(100);
-  }
-  assert.fail("the page didn't load");
-}
+const { send, ask, load } = await openTab();
 
 const onPad = ([x, y]) => ask((x, y) => {
   const box = document.querySelector(".pad > svg").getBoundingClientRect();
@@ -123,8 +66,6 @@ const stem = (x) => [[x, 200], [x, 350]];
 const [blank, written] = ["A blank page", "As written"];
 
 try {
-  const { targetId } = await send("Target.createTarget", { url: "about:blank" });
-  ({ sessionId } = await send("Target.attachToTarget", { targetId, flatten: true }));
   await load();
 
   // A stylus takes over from a resting finger, and one Undo leaves the pad blank.
@@ -164,9 +105,5 @@ try {
   await write(finger, ...stem(700));
   await expectPage([700], { ignoresFingers: false, rank: written });
 } finally {
-  browser.kill();
-  await once(browser, "exit");
-  server.close();
-  server.closeAllConnections();
-  fs.rmSync(profile, { recursive: true, force: true, maxRetries: 10 });
+  await quit();
 }
