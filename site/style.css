@@ -274,6 +274,8 @@ h1 em { color: var(--gold) }
 .guests {
   --foreground: #3b3120;
   --muted: #7b6b4c1f;
+  --secondary: #7b6b4c24;
+  --secondary-foreground: #3b3120;
   --muted-foreground: #66573a;
   --accent: #7b6b4c1f;
   --border: #d8c79f;
@@ -289,7 +291,8 @@ h1 em { color: var(--gold) }
   margin-top: 1.5rem;
 }
 .controls fieldset { margin: 0 }
-.everyone { display: flex; gap: 0.5rem; align-items: center; white-space: nowrap }
+.controls .segmented { background: var(--muted) }
+.everyone { display: flex; flex-wrap: wrap; gap: 0.5rem; align-items: center; justify-content: center }
 .everyone label, .everyone select { width: auto; margin: 0 }
 .progress { display: grid; gap: 0.3rem; justify-items: center; margin-top: 0.75rem; text-align: center }
 .progress progress { width: min(100%, 24rem) }
@@ -302,29 +305,52 @@ h1 em { color: var(--gold) }
 }
 .pieces {
   display: grid;
-  grid-template-columns: repeat(auto-fill, minmax(min(18rem, 100%), 1fr));
+  grid-template-columns: repeat(auto-fill, minmax(min(20rem, 100%), 1fr));
   gap: 1.5rem 2rem;
   margin: 2rem 0 0;
   padding: 0;
   list-style: none;
 }
-.pieces > li { margin: 0 }
+
+/* A row's handle sits at the start of its label, under the piece. */
+.guests .pieces > .sortable-row {
+  display: grid;
+  grid-template: auto auto 1fr / minmax(0, 1fr);
+  gap: 0;
+  align-items: stretch;
+  margin: 0;
+  padding: 0;
+  border: 0;
+  background: none;
+}
+.guests .pieces .sortable-handle { grid-area: 2 / 1; place-self: center start; z-index: 1; margin: 0; color: var(--pencil) }
+.guest { grid-area: 1 / 1 / -1; display: grid; grid-template: subgrid / minmax(0, 1fr) }
 
 /* Containment spares the browser from laying the pieces out again while the pad is written on. */
 .piece {
   display: grid;
   contain: strict;
+  margin-bottom: 0.5rem;
   background: #fff;
   box-shadow: 0 1px 2px #4d412b55, 0 5px 14px #4d412b30;
 }
 .opened .piece { outline: 2px solid #c9ae72; outline-offset: 3px }
 .piece > svg { width: 100%; height: 100% }
 .piece > p { place-self: center; padding: 1rem; font-style: italic; text-align: center }
-.label { display: flex; align-items: center; margin-top: 0.4rem }
+.label { display: flex; flex-wrap: wrap; align-items: center; justify-content: end; padding-left: 1.75rem }
+.label > div { display: flex; align-items: center }
 .label h3 { flex: 1; white-space: nowrap }
-.label button { color: var(--pencil) }
+.label .icon { color: var(--pencil) }
+.label button:first-child { margin-right: 0.25rem }
 .guests .remark { color: #66573a; font-size: 0.85rem; font-style: italic; line-height: 1.35 }
 .guests .alarm { color: #8f2320 }
+
+/* Buttons for fingers need a line of their own. */
+@media (max-width: 36rem), (pointer: coarse) {
+  .label { justify-content: center; padding: 0 }
+  .label h3 { flex-basis: 100%; margin-bottom: 0.25rem; text-align: center }
+  .guests .remark { text-align: center }
+}
 
 @media (max-width: 36rem) {
   .sheet ol { grid-template-columns: 1fr 1fr; gap: 1rem }
@@ -350,4 +376,31 @@ h1 em { color: var(--gold) }
   main > header, .desk, .guests, .caption button, .entry:not(.reached), .sheet hgroup p { display: none }
   .sheet { margin: 0 }
   .entry { break-inside: avoid }
+}
+
+/* The guests on paper. With no margin, a browser has nowhere to put its own captions. */
+
+@page cards { size: portrait; margin: 0 }
+@page c6 { size: 162mm 114mm; margin: 0 }
+@page dl { size: 220mm 110mm; margin: 0 }
+@page a7 { size: 184mm 133mm; margin: 0 }
+
+.printout { display: none; color: var(--letters) }
+.for-card { page: cards }
+.for-c6 { page: c6 }
+.for-dl { page: dl }
+.for-a7 { page: a7 }
+.leaf { break-inside: avoid }
+.leaf + .leaf { break-before: page }
+.block { position: relative; display: grid; grid-template-columns: repeat(var(--across), var(--width)) }
+.block > svg { width: var(--width); max-width: none; height: var(--height) }
+
+/* Ten cards and their marks take 190 by 260 mm, and US Letter is the shorter paper, at 279 mm. */
+.for-card .leaf { display: grid; justify-content: center; padding: 14.5mm 0 5.5mm }
+.block > .marks { position: absolute; overflow: visible; stroke: #000; stroke-width: 0.15mm }
+
+@media print {
+  .printout { display: block }
+  main:has(> .printout) { max-width: none }
+  main:has(> .printout) > :not(.printout) { display: none }
 }

@@ -7,6 +7,8 @@ import ./gallery { Gallery, GuestBar }
 import ./grip { Grip }
 import ./pad { Pad }
 import ./panel { Standing, Toolbar }
+import ./printing
+import ./printout { Printout }
 import ./sheet { Sheet }
 import ./tools { Tools }
 import ./shelf
@@ -61,6 +63,7 @@ view Page() {
     </div>
     <Sheet/>
     <Gallery/>
+    if printing.is_for_guests { <Printout/> }
     <toasts.ToastList/>
     <tooltips.Tooltips/>
   </main>

@@ -6,6 +6,7 @@ import ./everyone
 import ./guest { Guest }
 import ./guests
 import ./ink { PieceInk }
+import ./printing
 import ./ranks { Rank }
 import ./stationery { Stock }
 import ./wording
@@ -42,7 +43,7 @@ pub view Gallery() {
     <hgroup>
       <h2 id="guests-title">"The Guest List"</h2>
       <p>
-        "Each piece is {guests.stock.width} × {guests.stock.height} mm, and is shown as it will print."
+        "Each piece is {guests.stock.width} × {guests.stock.height} mm, and is shown as it will print. Print at 100%, or actual size."
       </p>
     </hgroup>
     <div class="controls">
@@ -54,6 +55,14 @@ pub view Gallery() {
         }
       </fieldset>
       <SignEveryone/>
+      <button
+        class="primary"
+        disabled={not guests.is_ready or everyone.sign.running}
+        on.click={printing.print_guests()}
+      >
+        <Icon name={icons.printer}/>
+        "Print the guests"
+      </button>
       if guests.can_take_back {
         <button on.click={guests.take_back()}>
           <Icon name={icons.undo_2}/>"Take back the removal"
@@ -64,6 +73,7 @@ pub view Gallery() {
       if everyone.sign.running and everyone.progress is some(now) {
         <progress aria-label="Guests signed" max={now.due} value={now.done}></progress>
       }
+      if guests.unread.size > 1 { <p>"Reading {guests.unread.size} more guests…"</p> }
       <p role="status">{everyone.progress?.report(everyone.sign.running) else ""}</p>
     </div>
     if guests.is_unavailable {
@@ -98,13 +108,13 @@ view SignEveryone() {
       <button disabled={not guests.is_ready} on.click={everyone.sign(@rank)}>
         <Icon name={icons.pen_tool}/>"Sign everyone"
       </button>
+      <label for="up-to">"up to"</label>
+      <select id="up-to" value={edit @rank}>
+        for choice in Rank.all[1..] {
+          <option value={choice.name}>{choice.title}</option>
+        }
+      </select>
     }
-    <label for="up-to">"up to"</label>
-    <select id="up-to" value={edit @rank} disabled={everyone.sign.running}>
-      for choice in Rank.all[1..] {
-        <option value={choice.name}>{choice.title}</option>
-      }
-    </select>
   </div>
 }
 
@@ -126,40 +136,44 @@ view Tile(id: Text) {
     </div>
     <div class="label">
       <h3>"{@number}. {@reading?.guest?.likeness.rank.title else "Guest"}"</h3>
-      <button
-        class="small"
-        aria-label="Open guest {@number}"
-        disabled={@reading?.guest is none}
-        on.click={guests.open(id)}
-      >
-        "Open"
-      </button>
-      <Tool
-        label="Move guest {@number} earlier"
-        disabled={@number == 1}
-        on.click={guests.move_earlier(id)}
-      >
-        <Icon name={icons.arrow_left}/>
-      </Tool>
-      <Tool
-        label="Move guest {@number} later"
-        disabled={@number == guests.ids.size}
-        on.click={guests.move_later(id)}
-      >
-        <Icon name={icons.arrow_right}/>
-      </Tool>
-      <Tool
-        label="Download guest {@number}"
-        disabled={@reading?.guest is none}
-        on.click={guests.download(id)}
-      >
-        <Icon name={icons.download}/>
-      </Tool>
-      <Tool label="Remove guest {@number}" on.click={guests.remove(id)}>
-        <Icon name={icons.trash_2}/>
-      </Tool>
+      <div>
+        <button
+          class="small"
+          aria-label="Open guest {@number}"
+          disabled={@reading?.guest is none}
+          on.click={guests.open(id)}
+        >
+          "Open"
+        </button>
+        <Tool
+          label="Move guest {@number} earlier"
+          disabled={@number == 1}
+          on.click={guests.move_earlier(id)}
+        >
+          <Icon name={icons.arrow_left}/>
+        </Tool>
+        <Tool
+          label="Move guest {@number} later"
+          disabled={@number == guests.ids.size}
+          on.click={guests.move_later(id)}
+        >
+          <Icon name={icons.arrow_right}/>
+        </Tool>
+        <Tool
+          label="Download guest {@number}"
+          disabled={@reading?.guest is none}
+          on.click={guests.download(id)}
+        >
+          <Icon name={icons.download}/>
+        </Tool>
+        <Tool label="Remove guest {@number}" on.click={guests.remove(id)}>
+          <Icon name={icons.trash_2}/>
+        </Tool>
+      </div>
     </div>
-    if @reading?.guest is some(guest) { <Remarks guest={guest}/> }
+    <div>
+      if @reading?.guest is some(guest) { <Remarks guest={guest}/> }
+    </div>
   </div>
 }
 

@@ -25,7 +25,7 @@ pub var readings = Map<Text, Frozen<Reading>>()
 
 pub live stock = @choice.value
 pub live ids = @places.value.arranged(@shelved.keys())
-live unread = @ids.filter(id => @readings.get(id)?.version != @shelved.get(id)?.version)
+pub live unread = @ids.filter(id => @readings.get(id)?.version != @shelved.get(id)?.version)
 pub live is_ready = not @ids.is_empty() and @unread.is_empty()
 
 pub fn look_at_shelf() {

@@ -1,6 +1,7 @@
 // The choice of nib and ink, and the ways to take a signature away.
 import icons { Icon }
 import ./desk
+import ./printing
 import ./stationery { Breadth, Cut, Inkwell, Slant }
 
 pub view Tools() {
@@ -58,7 +59,7 @@ pub view Tools() {
         <Icon name={icons.download}/>
         "Download"
       </button>
-      <button disabled={desk.is_blank} on.click={Window.print()}>
+      <button disabled={desk.is_blank} on.click={printing.print_sheet()}>
         <Icon name={icons.printer}/>
         "Print the sheet"
       </button>
