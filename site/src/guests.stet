@@ -8,11 +8,12 @@ import ./guest { Guest }
 import ./order { Order }
 import ./picture
 import ./shelf { Saved }
+import ./signature { Signature }
 import ./stationery { Stock }
 
 live places = storage.slot("guest order", Order {})
 live choice = storage.slot("stationery", Stock.card)
-live other_tabs = storage.watch(shelf.prefix, on.outside_change: hear_other_tab())
+live other_tabs = storage.watch(shelf.prefix, on.outside_change: look_again())
 
 pub var shelved = Map<Text, Saved>()
 pub var is_loading = true
@@ -38,7 +39,7 @@ pub fn look_at_shelf() {
 
 task look_at_first { await look_at_shelf() }
 
-action hear_other_tab() {
+action look_again() {
   restart if running
 
   await look_at_shelf()
@@ -67,10 +68,12 @@ action read_guest(id: Text) {
 
 fn complain(text: Str) { toasts.show(text, kind: :error, duration: 0s) }
 
-pub action add() {
-  skip if running
+pub fn add() { save_as_new(desk.finished_name() else return) }
 
-  name = desk.finished_name() else return
+// A double press adds a name once, but the next name needn't wait for this one.
+action save_as_new(name: Signature) {
+  skip if running for name
+
   id = shelf.new_id()
   if await shelf.swap(id, none, shelf.new_file(guest.text_of(name))) != :saved {
     complain(
@@ -82,7 +85,7 @@ pub action add() {
   desk.clear_away(name)
   listed = @ids + [id]
   @places.change(it => it.take_in(listed))
-  await look_at_shelf()
+  look_again()
 }
 
 // The version that this tab last opened or kept, of each guest that it has worked on.
