@@ -104,6 +104,13 @@ try {
   await expectPage([], { ignoresFingers: false, rank: blank });
   await write(finger, ...stem(700));
   await expectPage([700], { ignoresFingers: false, rank: written });
+
+  // Adding a guest clears the pad too, but doesn't let fingers back.
+  await write(stylus, ...stem(600));
+  await press(stylus, "Add to guest list");
+  await expectPage([], { ignoresFingers: true, rank: blank });
+  await write(finger, ...stem(700));
+  await expectPage([], { ignoresFingers: true, rank: blank });
 } finally {
   await quit();
 }

@@ -87,7 +87,8 @@ export async function openTab() {
 }
 
 export async function quit() {
-  browser.kill();
+  // If it were killed, its helpers would go on writing in the profile as that's removed.
+  sendTo(undefined, "Browser.close");
   await once(browser, "exit");
   server.close();
   server.closeAllConnections();
