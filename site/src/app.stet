@@ -19,8 +19,11 @@ claim never uses Folio.new except [desk.reopen]
 // Only New name lets fingers write again after a stylus.
 claim never uses Grip.let_fingers_back except [desk.start_over]
 
-// A guest's file is only written by one who has seen what's in it.
+// Every write of a guest's file goes through the check of its version.
 claim never uses Storage.set_file except [shelf.swap]
+
+// A name is only cleared away as a guest once it has been saved.
+claim before desk.clear_away(_) { shelf.swap returned :saved }
 
 type Shortcut = sign | try_another | undo | redo
 

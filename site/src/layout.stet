@@ -44,7 +44,22 @@ pub type Letters = Int where it > 0
 // A spot of the ink goes to `spot * scale + (x, y)`, from the stationery's top left corner.
 pub data Placement { scale: Int, x: Int, y: Int }
 
-fn place(ink: Extent, letters: Letters, stock: Stock) -> Placement {
+// Whether a shape's corner, with its outline, is within the stationery's margins.
+pub spec fn is_within_margins(corner: Spot, placement: Placement, stock: Stock) -> Bool {
+  (x, y) = (placement.x + placement.scale * corner.x, placement.y + placement.scale * corner.y)
+  spread = placement.scale * outline_width
+  2 * stock.margin * mm <= 2 * x - spread
+    and 2 * x + spread <= 2 * (stock.width - stock.margin) * mm
+    and 2 * stock.top_margin * mm <= 2 * y - spread
+    and 2 * y + spread <= 2 * (stock.height - stock.margin) * mm
+}
+
+pub proof fn no_ink_in_the_margins(corners: [Spot], ink: Extent, letters: Letters, stock: Stock) {
+  require is_tight_round(ink, corners)
+  claim every corner in corners { is_within_margins(corner, place(ink, letters, stock), stock) }
+}
+
+pub fn place(ink: Extent, letters: Letters, stock: Stock) -> Placement {
   // It's as large as fits, and it's centered within the margins.
   claim fits(ink, letters, stock, result.scale) and not fits(ink, letters, stock, result.scale + 1)
   spec left = result.x + result.scale * ink.left - stock.margin * mm

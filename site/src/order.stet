@@ -23,6 +23,8 @@ pub fn Order.take_in(edit self, guests: [Text]) {
 
 // Puts a guest just before another, or last if that's none.
 pub fn Order.move(edit self, id: Text, before: Text?) {
+  claim @ids.filter(other => other != id) == (old @ids).filter(other => other != id)
+
   @ids.retain(other => other != id)
   @ids.insert(@ids.find_where(other => other == before) else @ids.size, id)
 }
