@@ -79,6 +79,7 @@ pub data Piece { stock: Stock, layout: Layout, strokes: List<Text>, flourishes: 
 pub fn Likeness.layout_on(self, stock: Stock) -> Layout { layout.lay_out(@stages, @letters, stock) }
 
 pub fn Likeness.piece(self, stock: Stock) -> Piece {
+  claim result.layout == layout.lay_out(@stages, @letters, stock)
   claim @stages.has(result.layout.stage) and result.stock == stock
   claim result.layout.placement == layout.place(result.layout.stage.ink, @letters, stock)
   claim result.strokes == @strokes
