@@ -167,7 +167,6 @@ h1 em { color: var(--gold) }
 .setting { display: grid; grid-template-columns: 3rem 1fr; align-items: center }
 .setting fieldset { display: flex; width: 100%; margin: 0 }
 .setting button { flex: 1 }
-.tools .hint { margin: -0.25rem 0 0 3rem; color: var(--muted-foreground); font-size: 0.85rem }
 
 .takeaways { display: flex; gap: 0.5rem }
 .takeaways button { flex: auto }

@@ -107,7 +107,12 @@ pub fn open(saved: Signature, guest: Text) {
   })
 }
 
-pub fn change_nib(cut: Cut) { change(it => it.change_nib(cut.nib())) }
+pub fn change_nib(cut: Cut) {
+  if cut.nib() == @work.nib { return }
+  change(it => it.change_nib(cut.nib())) catch clash {
+    toasts.show(wording.nib_refused(cut, clash), kind: :warning, duration: 12s)
+  }
+}
 
 pub fn dip_into(chosen: Inkwell) {
   @inkwell = chosen
@@ -149,7 +154,7 @@ pub fn undo() { change(it => it.undo()) }
 pub fn redo() { change(it => it.redo()) }
 
 // A stroke that's under way is written first, as far as it got, so that it can't be lost.
-fn change(make_change: fn(edit Folio) -> Bool) {
+fn change<E>(make_change: fn(edit Folio) -> Bool fails E) {
   finish_stroke()
   was_blank = @is_blank
   if make_change(edit @folio) {

@@ -5,6 +5,7 @@ import ./ends { is_end_of }
 import ./keepsake { Keepsake }
 import ./nib { Nib }
 import ./ranks { Rank }
+import ./refit
 import ./scribe { Rejection, has_grown }
 import ./signature { Signature, Stroke }
 import ./wording
@@ -20,9 +21,13 @@ pub type Folio {
 }
   // However a Folio was made, it has room for every step, so Undo forgets none.
   claim @history.max_steps == Size.largest()
-  // No stroke is altered or lost, and once a name is signed, its nib and strokes are fixed.
+  // No stroke is altered or lost, and once a name is signed, it gains none.
   claim every pub method except [begin_again, open, undo, redo] {
     keeps_handwriting(@signature, old @signature)
+  }
+  // A name gets another nib only when one is asked for.
+  claim every pub method except [open, undo, redo, change_nib] {
+    @signature.nib == old @signature.nib
   }
   // No flourish is altered or lost either, unless it's to be tried again.
   claim every pub method except [begin_again, open, undo, redo, try_another] {
@@ -40,7 +45,7 @@ fn Folio.state(self) -> State { State { signature: @signature, guest: @guest } }
 
 spec fn keeps_handwriting(now: Signature, before: Signature) -> Bool {
   (every i, stroke in before.strokes { now.strokes.get(i) == stroke })
-    and (before.flourishes.is_empty() or (now.strokes == before.strokes and now.nib == before.nib))
+    and (before.flourishes.is_empty() or now.strokes == before.strokes)
 }
 
 spec fn keeps_flourishes(now: Signature, before: Signature, up_to: Rank) -> Bool {
@@ -118,12 +123,18 @@ pub fn Folio.write(edit self, stroke: Stroke) -> Bool {
     and @change_to(Signature(@signature.nib, @signature.strokes + [stroke]), copy @guest)
 }
 
-// Another nib would alter a signed name, and change which of its flourishes' lines are thick.
+// This fails if a flourish would break a rule with the new nib.
 pub fn Folio.change_nib(edit self, nib: Nib) -> Bool {
   claim @signature.strokes == old @signature.strokes
-  claim if (old @signature).rank() == :plain { @signature.nib == nib }
+  claim @signature.rank() == (old @signature).rank()
+  claim if succeeds {
+    @signature.nib == nib and result == (nib != old @signature.nib)
+  }
 
-  @signature.rank() == :plain and @change_to(Signature(nib, @signature.strokes), copy @guest)
+  claim if fails or nib == old @signature.nib { identical(self, old self) }
+  claim if (old @signature).rank() == :plain { succeeds }
+
+  nib != @signature.nib and @change_to(refit.with_nib(@signature, nib), copy @guest)
 }
 
 // Returns the drafts that were rejected, or none if nothing could be added.

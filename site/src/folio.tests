@@ -83,7 +83,12 @@ fn take_step(edit folio: Folio, step: Step) -> Bool {
     :write(x) => folio.write(hands.through([(F64(x) * 3.0, 260.0), (F64(x) * 3.0, 340.0)]))
     :borrow(sample) => folio.begin_again(sample.strokes())
     :clear => folio.begin_again([])
-    :change_nib(cut) => folio.change_nib(cut.nib())
+    :change_nib(cut) => {
+      has_changed = folio.change_nib(cut.nib()) catch _ { return false }
+      expect folio.signature.nib == cut.nib() and folio.signature.strokes == before.strokes
+      expect folio.signature.rank() == before.rank()
+      has_changed
+    }
     :sign(seed) => {
       can_sign = not before.strokes.is_empty() and before.rank() != :emperor
       expect (folio.sign(seed) is not none) == can_sign

@@ -224,6 +224,20 @@ test "an opened guest is unchanged until Keep changes replaces it, in its place"
   expect pieces(tab) == [added[0], baron, added[2]]
 }
 
+test "an opened guest gets another nib in the list only at Keep changes" {
+  set_time_limit(120s)
+  tab = open_desk()
+  added = [invite(tab, "Amelia", signings: 1), invite(tab, "Henry", signings: 2)]
+  for button in ["Open guest 1", "Poster"] { press(tab, button) }
+  poster = ink_in(tab, ".camera")
+  expect poster != added[0] and pieces(tab) == added
+  for button in ["Keep changes", "Download guest 1"] { press(tab, button) }
+  expect pieces(tab) == [poster, added[1]] and captions(tab) == ["1. Clerk", "2. Notary"]
+  expect attributes_in(tab.downloads()[0].text(), "d") == poster
+  for button in ["New name", "Fine", "Open guest 1"] { press(tab, button) }
+  expect tab.attribute("Poster", "aria-pressed") == "true"
+}
+
 test "an opened guest's signings can be undone, and under them is the name that was on the pad" {
   set_time_limit(120s)
   tab = open_desk()

@@ -1,9 +1,10 @@
 // Handwriting for the tests, in several shapes and sizes.
+import ./dots { Dot }
 import ./pen
 import ./ranks { Rank }
 import ./samples { Sample }
 import ./scribe
-import ./signature { Signature, Stroke }
+import ./signature { Flourish, Signature, Stroke }
 import ./vector { Vector, at }
 
 pub fn signature_of(strokes: [Stroke], breadth: Int = 14, degrees: Int = 35) -> Signature {
@@ -80,5 +81,22 @@ pub fn signed_as(strokes: [Stroke], rank: Rank, seed: Int = 0) -> Signature {
   var signature = signature_of(strokes)
   for step in 0..Int(rank) { _ = scribe.sign(edit signature, seed + step) }
   expect signature.rank() == rank
+  signature
+}
+
+// An alderman whose flourishes are each one straight move. The notary's crosses the clerk's, and is
+// thin with the usual nib, but thick at 45°.
+pub fn hemmed_in() -> Signature {
+  var signature = signature_of(Sample.amelia.strokes())
+  for (rank, from, to) in [
+    (Rank.clerk, at(850.0, 450.0), at(850.0, 530.0)),
+    (Rank.notary, at(800.0, 499.0), at(900.0, 481.0)),
+    (Rank.alderman, at(100.0, 550.0), at(900.0, 550.0)),
+  ] {
+    dots: List<Dot> = [from.to_dot(), to.to_dot()]
+    swash = Flourish { rank, figure: :swash, root: :apart, loose: :neither, dots }
+    expect signature.add(swash) is none
+  }
+
   signature
 }

@@ -8,7 +8,7 @@ pub view Tools() {
   live cut = stationery.cut_of(desk.work.nib)
 
   <section class="tools" aria-label="Pen and ink">
-    <Setting name="Nib" is_fixed={desk.is_signed}>
+    <Setting name="Nib">
       for breadth in Breadth.all {
         <button
           aria-pressed={breadth == @cut.breadth}
@@ -18,7 +18,7 @@ pub view Tools() {
         </button>
       }
     </Setting>
-    <Setting name="Slant" is_fixed={desk.is_signed}>
+    <Setting name="Slant">
       for slant in Slant.all {
         <button
           aria-pressed={slant == @cut.slant}
@@ -28,7 +28,6 @@ pub view Tools() {
         </button>
       }
     </Setting>
-    <p class="hint">"Both are fixed once a name is signed."</p>
     <Setting name="Ink">
       for inkwell in Inkwell.all {
         <button
@@ -67,9 +66,9 @@ pub view Tools() {
   </section>
 }
 
-view Setting(name: Str, is_fixed: Bool = false, children: view()) {
+view Setting(name: Str, children: view()) {
   <div class="setting">
     <span aria-hidden="true">{name}</span>
-    <fieldset class="segmented" aria-label={name} disabled={is_fixed}>children()</fieldset>
+    <fieldset class="segmented" aria-label={name}>children()</fieldset>
   </div>
 }

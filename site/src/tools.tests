@@ -1,6 +1,13 @@
-import test_tabs { css }
-import ./helpers { open_desk, shapes, sign }
+import json
+import test_tabs { BrowserTab, css, wait }
+import ./guest
+import ./hands
+import ./helpers { ink_in, open_desk, reload, shapes, sign }
 import ./inspector { attributes_in }
+import ./keepsake { Keepsake }
+import ./outline
+import ./ranks { Rank }
+import ./signature { Signature }
 
 with test_tabs
 
@@ -19,12 +26,11 @@ test "another nib redraws an unsigned name, and Undo puts back both the ink and 
   expect shapes(tab, ".camera .stroke") == broad
 }
 
-test "signing fixes the nib but not the ink, and a new name keeps the same nib" {
+test "a signed name's ink can be changed, and a new name keeps the same nib" {
   tab = open_desk()
   tab.click("Fine")
   tab.click("Amelia")
   sign(tab)
-  expect tab.is_disabled("Poster") and tab.is_disabled("45°")
   tab.click("Blue and gold")
   expect (tab.attribute(css("main"), "style") else "").contains("--flourishes: #a87b1c")
   tab.click("New name")
@@ -77,11 +83,103 @@ test "the ink is remembered, even if nothing is written with it" {
   expect tab.attribute("Walnut and green", "aria-pressed") == "true"
 }
 
-test "the page says why the nib can't be changed, with no need to hover" {
+// The name that the pad has saved.
+fn kept(tab: BrowserTab) -> Signature {
+  json.decode<Keepsake>(tab.stored(:local, "signature") else "").signature()
+}
+
+// The shapes that a name's own paths have in this cut of nib.
+fn drawn_with(cut: Cut, name: Signature, rank: Rank) -> List<Text> {
+  name.flourishes_at(rank).map(it => outline.of_flourish(it, cut.nib(), it.dots.size))
+    + name.strokes.map(it => outline.of_stroke(it.dots, cut.nib()))
+}
+
+test "Fine redraws a knight along the same paths, on the pad, the sheet and in a download" {
+  set_time_limit(120s)
   tab = open_desk()
   tab.click("Amelia")
-  tab.press("s")
-  expect tab.has_text(css(".tools"), "fixed once a name is signed")
+  sign(tab, times: 4)
+  expect not tab.has_text(css(".tools"), "fixed")
+  (knight, fine) = (kept(tab), Cut { breadth: :fine })
+  for control in ["Fine", "Download"] { tab.click(control) }
+  expect tab.texts(css(".standing h2")) == ["Knight"] and tab.count(css(".toast")) == 0
+  expect tab.texts(css(chosen))[..2] == ["Fine", "35°"]
+  expect ink_in(tab, ".camera") == drawn_with(fine, knight, :knight)
+  expect attributes_in(tab.downloads()[0].text(), "d") == drawn_with(fine, knight, :knight)
+  for rank in Rank.all[..5] {
+    expect ink_in(tab, ".as-{rank.name}") == drawn_with(fine, knight, rank)
+  }
+}
+
+test "a change of nib is one step for Undo and Redo, and the nib that's chosen is no step" {
+  set_time_limit(120s)
+  tab = open_desk()
+  tab.click("Amelia")
+  sign(tab, times: 4)
+  broad = ink_in(tab, ".camera")
+  tab.click("Fine")
+  fine = ink_in(tab, ".camera")
+  for control in ["Undo", "Broad"] { tab.click(control) }
+  expect ink_in(tab, ".camera") == broad and broad != fine
+  tab.click("Redo")
+  expect ink_in(tab, ".camera") == fine
+  for control in ["Fine", "35°", "Undo"] { tab.click(control) }
+  expect ink_in(tab, ".camera") == broad and tab.texts(css(chosen))[..2] == ["Broad", "35°"]
+}
+
+test "the nib that's chosen doesn't interrupt a signing, and another shows it whole" {
+  tab = open_desk()
+  for control in ["Amelia", "Sign as a Clerk"] { tab.click(control) }
+  wait(800ms)
+  clerk = kept(tab)
+  tab.click("Broad")
+  expect tab.count(css(".quill")) == 1
+  tab.click("Fine")
+  expect ink_in(tab, ".camera") == drawn_with(Cut { breadth: :fine }, clerk, :clerk)
+}
+
+test "an emperor who's changed to Fine is the same after a reload, with nothing left out" {
+  set_time_limit(120s)
+  tab = open_desk()
+  tab.click("Henry")
+  sign(tab, times: 8)
+  tab.click("Fine")
+  fine = ink_in(tab, ".camera")
+  expect fine == drawn_with(Cut { breadth: :fine }, kept(tab), :emperor)
+  reload(tab)
+  expect ink_in(tab, ".camera") == fine and tab.count(css(".toast")) == 0
+  expect tab.texts(css(".standing h2")) == ["Emperor"]
+}
+
+test "a clerk who's changed to 25° keeps her flourishes, and is signed on at 25°" {
+  set_time_limit(120s)
+  tab = open_desk()
+  tab.click("Lady Jane")
+  sign(tab)
+  (clerk, flat) = (kept(tab), Cut { slant: :flat })
+  tab.click("25°")
+  expect tab.texts(css(".standing h2")) == ["Clerk"]
+  expect ink_in(tab, ".camera") == drawn_with(flat, clerk, :clerk)
+  sign(tab)
+  notary = kept(tab)
+  expect tab.texts(css(".standing h2")) == ["Notary"]
+  expect ink_in(tab, ".camera") == drawn_with(flat, notary, :notary)
+  expect notary.flourishes_at(:clerk) == clerk.flourishes
+}
+
+test "a nib that can't draw a flourish changes nothing, and the page says which" {
+  tab = open_desk()
+  tab.store(:local, "signature", guest.text_of(hands.hemmed_in()))
+  reload(tab)
+  for control in ["Fine", "Undo"] { tab.click(control) }
+  broad = ink_in(tab, ".camera")
+  tab.click("45°")
+  expect tab.has_text(
+    css(".toast"),
+    "The nib is unchanged, since Broad at 45° can't draw the Notary's swash without crossing thick with thick.",
+  )
+  expect ink_in(tab, ".camera") == broad and tab.texts(css(chosen))[..2] == ["Broad", "35°"]
+  expect kept(tab) == hands.hemmed_in() and not tab.is_disabled("Redo")
 }
 
 test "every tooltip is on a button, where the keyboard can reach it" {

@@ -2,7 +2,9 @@
 import ./ends
 import ./layout { Layout }
 import ./ranks { Rank }
+import ./refit { Clash }
 import ./signature { Figure, Objection, Signature }
+import ./stationery { Cut }
 
 pub const no_free_end = ", but found no free end."
 
@@ -62,6 +64,11 @@ table reason(objection: Objection) -> Str {
   :enters_the_letters  => "entering the letters"
   :thick_crosses_thick => "crossing thick with thick"
   :out_of_turn         => "coming out of turn"
+}
+
+pub fn nib_refused(cut: Cut, clash: Clash) -> Text {
+  culprit = "the {clash.flourish.rank.title}'s {clash.flourish.figure.name}"
+  "The nib is unchanged, since {cut.breadth.title} at {cut.slant.degrees}° can't draw {culprit} without {reason(clash.objection)}. Undo that signing, and try again."
 }
 
 // There's a line for each rule that was broken.
