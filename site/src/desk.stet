@@ -109,9 +109,14 @@ pub fn open(saved: Signature, guest: Text) {
 
 pub fn change_nib(cut: Cut) {
   if cut.nib() == @work.nib { return }
+  before = copy @work.flourishes
   change(it => it.change_nib(cut.nib())) catch clash {
     toasts.show(wording.nib_refused(cut, clash), kind: :warning, duration: 12s)
+    return
   }
+
+  bent = @work.flourishes.count(flourish => not before.has(flourish))
+  if bent > 0 { toasts.show(wording.bent(bent), duration: 8s) }
 }
 
 pub fn dip_into(chosen: Inkwell) {

@@ -29,8 +29,8 @@ pub type Folio {
   claim every pub method except [open, undo, redo, change_nib] {
     @signature.nib == old @signature.nib
   }
-  // No flourish is altered or lost either, unless it's to be tried again.
-  claim every pub method except [begin_again, open, undo, redo, try_another] {
+  // No flourish is altered or lost either, unless it's to be tried again or bent for another nib.
+  claim every pub method except [begin_again, open, undo, redo, try_another, change_nib] {
     keeps_flourishes(@signature, old @signature, (old @signature).rank())
   }
   // Whatever changes the signature, Undo brings it back exactly. Opening a guest takes a step more
@@ -123,10 +123,11 @@ pub fn Folio.write(edit self, stroke: Stroke) -> Bool {
     and @change_to(Signature(@signature.nib, @signature.strokes + [stroke]), copy @guest)
 }
 
-// This fails if a flourish would break a rule with the new nib.
+// This fails if a flourish would break a rule with the new nib, even when it's bent a little.
 pub fn Folio.change_nib(edit self, nib: Nib) -> Bool {
   claim @signature.strokes == old @signature.strokes
   claim @signature.rank() == (old @signature).rank()
+  claim refit.is_same_design(@signature.flourishes, old @signature.flourishes)
   claim if succeeds {
     @signature.nib == nib and result == (nib != old @signature.nib)
   }

@@ -1,24 +1,74 @@
 // Draws a signature again with another nib. That changes which lines are thick, how far the ink
 // reaches and the notches in the bodies, so each flourish has to pass the rules afresh.
+import ./bends
+import ./dots { Dot, steps_per_point }
 import ./nib { Nib }
 import ./notches
-import ./signature { Flourish, Objection, Signature }
+import ./signature { Flourish, Objection, Signature, Stroke }
 
 // A flourish that can't be drawn with the new nib, and the rule that it would break.
 pub data Clash { flourish: Flourish, objection: Objection }
+
+// No dot of a flourish is moved further than this, which is the breadth of the usual nib.
+const most_bend = 14 * steps_per_point
 
 pub fn with_nib(signature: Signature, nib: Nib) -> Signature {
   claim if succeeds {
     result.nib == nib
       and result.strokes == signature.strokes
       and result.bodies == notches.notched_bodies(signature.strokes, nib)
-      and result.flourishes == signature.flourishes
+      and is_same_design(result.flourishes, signature.flourishes)
   }
 
-  var redrawn = Signature(nib, signature.strokes)
-  for flourish in signature.flourishes {
-    if redrawn.add(flourish) is some(objection) { fail Clash { flourish, objection } }
+  drawn(nib, signature.strokes, signature.flourishes) catch _ {
+    drawn(nib, signature.strokes, bent(signature.flourishes, nib))
+  }
+}
+
+// It has the same flourishes at the same ranks, and each is along much the same path.
+pub spec fn is_same_design(now: [Flourish], before: [Flourish]) -> Bool {
+  now.size == before.size
+    and (every i, flourish in before {
+      now[i] == Flourish { ..flourish, dots: now[i].dots }
+        and now[i].dots.size == flourish.dots.size
+        and (every at, was in flourish.dots {
+          dx = now[i].dots[at].x - was.x
+          dy = now[i].dots[at].y - was.y
+          dx * dx + dy * dy <= 140 * 140
+        })
+    })
+}
+
+fn drawn(nib: Nib, strokes: [Stroke], flourishes: [Flourish]) -> Signature {
+  var signature = Signature(nib, strokes)
+  for flourish in flourishes {
+    if signature.add(flourish) is some(objection) { fail Clash { flourish, objection } }
   }
 
-  redrawn
+  signature
+}
+
+// A flourish that would have to bend too far is left as it was, for the rules to refuse.
+fn bent(flourishes: [Flourish], nib: Nib) -> List<Flourish> {
+  claim is_same_design(result, flourishes)
+
+  lines = bends.eased(flourishes, nib)
+  List.filled_by(flourishes.size, i => {
+    flourish = flourishes[i]
+    if is_close(lines[i], flourish.dots) {
+      Flourish { ..flourish, dots: lines[i] }
+    } else {
+      flourish
+    }
+  })
+}
+
+fn is_close(line: [Dot], original: [Dot]) -> Bool {
+  if line.size != original.size { return false }
+  for at, was in original {
+    (dx, dy) = (line[at].x - was.x, line[at].y - was.y)
+    if dx * dx + dy * dy > most_bend * most_bend { return false }
+  }
+
+  true
 }

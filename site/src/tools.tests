@@ -2,11 +2,12 @@ import json
 import test_tabs { BrowserTab, css, wait }
 import ./guest
 import ./hands
-import ./helpers { ink_in, open_desk, reload, shapes, sign }
+import ./helpers { ink_in, open_desk, pieces, press, reload, shapes, sign }
 import ./inspector { attributes_in }
 import ./keepsake { Keepsake }
 import ./outline
 import ./ranks { Rank }
+import ./samples { Sample }
 import ./signature { Signature }
 
 with test_tabs
@@ -165,6 +166,25 @@ test "a clerk who's changed to 25° keeps her flourishes, and is signed on at 25
   expect tab.texts(css(".standing h2")) == ["Notary"]
   expect ink_in(tab, ".camera") == drawn_with(flat, notary, :notary)
   expect notary.flourishes_at(:clerk) == clerk.flourishes
+}
+
+test "the page says when it bends a flourish, and shows the same after a reload and in the list" {
+  set_time_limit(120s)
+  tab = open_desk()
+  emperor = hands.signed_as(Sample.henry.strokes(), :emperor)
+  tab.store(:local, "signature", guest.text_of(emperor))
+  reload(tab)
+  for control in ["C6", "25°"] { tab.click(control) }
+  expect tab.has_text(css(".toast"), "Bent 1 flourish a little, to keep to the rules")
+  expect kept(tab).flourishes.count(it => not emperor.flourishes.has(it)) == 1
+  flat = ink_in(tab, ".camera")
+  tab.click("Undo")
+  expect kept(tab) == emperor
+  tab.click("Redo")
+  reload(tab)
+  expect ink_in(tab, ".camera") == flat and tab.count(css(".toast")) == 0
+  press(tab, "Add to guest list")
+  expect pieces(tab) == [flat] and tab.count(css(".remark")) == 0
 }
 
 test "a nib that can't draw a flourish changes nothing, and the page says which" {

@@ -66,6 +66,10 @@ table reason(objection: Objection) -> Str {
   :out_of_turn         => "coming out of turn"
 }
 
+pub fn bent(count: Int) -> Text {
+  "Bent {count.with_noun("flourish", "flourishes")} a little, to keep to the rules with this nib."
+}
+
 pub fn nib_refused(cut: Cut, clash: Clash) -> Text {
   culprit = "the {clash.flourish.rank.title}'s {clash.flourish.figure.name}"
   "The nib is unchanged, since {cut.breadth.title} at {cut.slant.degrees}° can't draw {culprit} without {reason(clash.objection)}. Undo that signing, and try again."
