@@ -1,6 +1,7 @@
 // Finds the stroke ends that a flourish could carry on from.
 import ./dots { Dot, Move }
 import ./ranks { Rank }
+import ./refit { most_bend }
 import ./signature { Root, Signature, Stroke }
 import ./sweeps { Pose }
 import ./vector { Vector, toward }
@@ -66,10 +67,15 @@ fn is_outside(end: End, signature: Signature) -> Bool {
   signature.bodies.all(body => body.is_clear_of(end.onward(least_run), signature.nib))
 }
 
-// The twin of a flourish begins within a rounding of its end, and not always at the very dot.
+// The twin of a flourish begins within a rounding of its end, and not always at the very dot. One
+// that was moved off a letter's end, for another nib, begins further away.
 fn is_unused(end: End, signature: Signature) -> Bool {
-  starts = signature.flourishes.filter(it => it.root != :apart).filter_map(it => it.dots.first())
-  starts.all(start => vector.of_dot(start).distance_to(end.pose.place) > 1.0)
+  signature.flourishes.filter(it => it.root != :apart).all(flourish => {
+    start = flourish.dots.first() else return true
+    was_moved =
+      flourish.root == :letter and not signature.strokes.any(it => is_end_of(it.dots, start))
+    vector.of_dot(start).distance_to(end.pose.place) > if was_moved { F64(most_bend) } else { 1.0 }
+  })
 }
 
 pub fn has_room(end: End, strokes: [Stroke]) -> Bool {

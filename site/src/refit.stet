@@ -2,15 +2,17 @@
 // reaches and the notches in the bodies, so each flourish has to pass the rules afresh.
 import ./bends
 import ./dots { Dot, steps_per_point }
+import ./ends
 import ./nib { Nib }
 import ./notches
+import ./ranks { Rank }
 import ./signature { Flourish, Objection, Signature, Stroke }
 
 // A flourish that can't be drawn with the new nib, and the rule that it would break.
 pub data Clash { flourish: Flourish, objection: Objection }
 
-// No dot of a flourish is moved further than this, which is the breadth of the usual nib.
-const most_bend = 14 * steps_per_point
+// No dot of a flourish is moved more points than this, which is the breadth of the usual nib.
+pub const most_bend = 14
 
 pub fn with_nib(signature: Signature, nib: Nib) -> Signature {
   claim if succeeds {
@@ -20,9 +22,30 @@ pub fn with_nib(signature: Signature, nib: Nib) -> Signature {
       and is_same_design(result.flourishes, signature.flourishes)
   }
 
-  drawn(nib, signature.strokes, signature.flourishes) catch _ {
-    drawn(nib, signature.strokes, bent(signature.flourishes, nib))
+  // No signing comes to say that it found no free end.
+  claim every rank: Rank {
+    if succeeds and ends.is_extended_at(rank, signature) { ends.is_extended_at(rank, result) }
   }
+
+  redrawn = drawn(nib, signature.strokes, signature.flourishes) catch _ {
+    drawn(nib, signature.strokes, bent(signature, nib))
+  }
+
+  // A flourish may be moved off its end to clear the letters, but not if its signing has no other.
+  for rank in Rank.all {
+    if ends.is_extended_at(rank, signature) and not ends.is_extended_at(rank, redrawn) {
+      fail Clash { flourish: moved_off(rank, signature, redrawn), objection: :enters_the_letters }
+    }
+  }
+
+  redrawn
+}
+
+// The last flourish up to this rank whose start was moved.
+fn moved_off(rank: Rank, before: Signature, after: Signature) -> Flourish {
+  before.flourishes_at(rank).last_where(was => {
+    not after.flourishes.any(it => it.rank == was.rank and it.dots.first() == was.dots.first())
+  }) else panic("only a start that moves can undo a join")
 }
 
 // It has the same flourishes at the same ranks, and each is along much the same path.
@@ -49,10 +72,11 @@ fn drawn(nib: Nib, strokes: [Stroke], flourishes: [Flourish]) -> Signature {
 }
 
 // A flourish that would have to bend too far is left as it was, for the rules to refuse.
-fn bent(flourishes: [Flourish], nib: Nib) -> List<Flourish> {
-  claim is_same_design(result, flourishes)
+fn bent(signature: Signature, nib: Nib) -> List<Flourish> {
+  claim is_same_design(result, signature.flourishes)
 
-  lines = bends.eased(flourishes, nib)
+  flourishes = signature.flourishes
+  lines = bends.eased(flourishes, Signature(nib, signature.strokes))
   List.filled_by(flourishes.size, i => {
     flourish = flourishes[i]
     if is_close(lines[i], flourish.dots) {
@@ -65,9 +89,10 @@ fn bent(flourishes: [Flourish], nib: Nib) -> List<Flourish> {
 
 fn is_close(line: [Dot], original: [Dot]) -> Bool {
   if line.size != original.size { return false }
+  furthest = most_bend * steps_per_point
   for at, was in original {
     (dx, dy) = (line[at].x - was.x, line[at].y - was.y)
-    if dx * dx + dy * dy > most_bend * most_bend { return false }
+    if dx * dx + dy * dy > furthest * furthest { return false }
   }
 
   true
