@@ -2,7 +2,7 @@
 import ./dots { Dot, Move }
 import ./ranks { Rank }
 import ./refit { most_bend }
-import ./signature { Root, Signature, Stroke }
+import ./signature { Flourish, Root, Signature, Stroke }
 import ./sweeps { Pose }
 import ./vector { Vector, toward }
 
@@ -91,6 +91,28 @@ pub fn is_extended_at(rank: Rank, signature: Signature) -> Bool {
       and (signature.strokes.any(it => is_end_of(it.dots, start))
         or signature.flourishes.any(it => Int(it.rank) < Int(rank) and is_end_of(it.dots, start)))
   })
+}
+
+// The ranks that were signed, but extend no end, from the lowest up.
+pub fn ranks_unextended(signature: Signature) -> List<Rank> {
+  claim every rank: Rank {
+    spec added = signature.flourishes.filter(it => it.rank == rank)
+    result.has(rank)
+      == (not added.is_empty()
+        and (every flourish in added { not begins_at_an_end(flourish, signature) }))
+  }
+
+  Rank.all.filter(
+    rank => signature.flourishes.any(it => it.rank == rank) and not is_extended_at(rank, signature)
+  )
+}
+
+spec fn begins_at_an_end(flourish: Flourish, signature: Signature) -> Bool {
+  not flourish.dots.is_empty()
+    and ((any stroke in signature.strokes { is_end_of(stroke.dots, flourish.dots[0]) })
+      or (any earlier in signature.flourishes {
+        Int(earlier.rank) < Int(flourish.rank) and is_end_of(earlier.dots, flourish.dots[0])
+      }))
 }
 
 pub fn is_end_of(line: [Dot], dot: Dot) -> Bool { line.first() == dot or line.last() == dot }

@@ -1,8 +1,10 @@
 import test_tabs { BrowserTab, becomes_true, css, role, wait }
+import ./alphabet
 import ./hands
-import ./helpers { captions, ink_in, open_desk, pieces, press, reload, shapes, shelve }
+import ./helpers { captions, ink_in, invite, open_desk, pieces, press, reload, shapes, shelve }
 import ./inspector
 import ./samples { Sample }
+import ./signature { Flourish }
 
 with test_tabs
 
@@ -43,6 +45,49 @@ test "everyone below a knight becomes one and keeps what it had, and a second ti
 
   press(tab, "Sign everyone")
   expect files(tab, 3) == after and report(tab) == "Nobody is below a Knight."
+}
+
+fn remarks(tab: BrowserTab, number: Int) -> List<Text> {
+  tab.texts(css(".pieces > li:nth-child({number}) .remark"))
+}
+
+test "the list says that a lone O's clerk found no free end, and says nothing of Amelia's" {
+  set_time_limit(120s)
+  tab = open_desk()
+  tab.store(
+    :local,
+    "signature",
+    guest.text_of(hands.signature_of(alphabet.plain.print("O").strokes)),
+  )
+  reload(tab)
+  press(tab, "Add to guest list")
+  _ = invite(tab, "Amelia")
+  expect tab.count(css(".remark")) == 0
+  begin(tab, :knight)
+  wait(1s)
+  for _ in 0..2 {
+    expect captions(tab) == ["1. Knight", "2. Knight"]
+    expect remarks(tab, 1) == ["The Clerk's signing found no free end."]
+    expect remarks(tab, 2).is_empty()
+    reload(tab)
+  }
+}
+
+test "the list names each rank that found no free end, and none that wasn't signed" {
+  var name = hands.signature_of(hands.capitals())
+  for (rank, places) in [
+    (Rank.clerk, [(300.0, 400.0), (700.0, 400.0)]),
+    (Rank.notary, [(700.0, 400.0), (800.0, 380.0)]),
+    (Rank.knight, [(300.0, 420.0), (700.0, 420.0)]),
+    (Rank.baron, [(300.0, 440.0), (700.0, 440.0)]),
+  ] {
+    dots = hands.through(places).dots
+    expect name.add(Flourish { rank, figure: :swash, root: :apart, loose: :last, dots }) is none
+  }
+
+  tab = open_desk()
+  shelve(tab, [guest.text_of(name)])
+  expect remarks(tab, 1) == ["The Clerk's, Knight's and Baron's signings found no free end."]
 }
 
 test "it shows how far it has got, and Stop keeps those who are done" {

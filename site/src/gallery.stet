@@ -187,5 +187,6 @@ view Remarks(guest: Guest) {
   if wording.demotion(guest.likeness.rank, @layout) is some(why) {
     <p class="remark" class.alarm={not @layout.is_legible}>{why}</p>
   }
+  if wording.without_free_ends(guest.unextended) is some(line) { <p class="remark">{line}</p> }
   if guest.lost > 0 { <p class="remark alarm">{wording.left_out(guest.lost)}</p> }
 }

@@ -1,5 +1,6 @@
 // What can be worked out from a guest's saved text. It's slow, so it's done off the page's thread.
 import json
+import ./ends
 import ./keepsake { Keepsake }
 import ./likeness { Likeness }
 import ./ranks { Rank }
@@ -11,8 +12,9 @@ pub fn text_of(signature: Signature) -> Text { json.encode(keepsake.of(signature
 
 pub fn signature_in(text: Str) -> Signature? { (try json.try_decode<Keepsake>(text)).signature() }
 
-// `lost` is how many saved flourishes broke a rule, and were left out.
-pub data Guest { likeness: Likeness, lost: Int }
+// `lost` is how many saved flourishes broke a rule, and were left out. The ranks that are
+// `unextended` found no free end.
+pub data Guest { likeness: Likeness, lost: Int, unextended: List<Rank> }
 
 pub fn from_text(text: Str) -> Guest? {
   kept = try json.try_decode<Keepsake>(text)
@@ -20,6 +22,7 @@ pub fn from_text(text: Str) -> Guest? {
   Guest {
     likeness: try likeness.of(signature),
     lost: kept.flourishes.size - signature.flourishes.size,
+    unextended: ends.ranks_unextended(signature),
   }
 }
 

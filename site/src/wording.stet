@@ -47,6 +47,15 @@ pub fn left_out(count: Int) -> Text {
   "Left out {count.with_noun("saved flourish", "saved flourishes")} that broke a rule."
 }
 
+// The line under a guest, about those of its ranks that found no free end.
+pub fn without_free_ends(ranks: [Rank]) -> Text? {
+  claim (result is none) == ranks.is_empty()
+
+  if ranks.is_empty() { return none }
+  signings = if ranks.size == 1 { "signing" } else { "signings" }
+  "The {listed(ranks.map(rank => "{rank.title}'s"))} {signings} found no free end."
+}
+
 // Why a piece doesn't show a guest's own rank, or can't be read.
 pub fn demotion(rank: Rank, layout: Layout) -> Text? {
   claim (result is none) == (layout.is_legible and layout.stage.rank == rank)
