@@ -85,6 +85,9 @@ pub fn has_room(end: End, strokes: [Stroke]) -> Bool {
 
 // Whether a flourish of this rank begins at an end of the handwriting, or of a humbler flourish.
 pub fn is_extended_at(rank: Rank, signature: Signature) -> Bool {
+  claim result
+    == (any it in signature.flourishes { it.rank == rank and begins_at_an_end(it, signature) })
+
   signature.flourishes.any(flourish => {
     start = flourish.dots.first() else return false
     flourish.rank == rank
@@ -96,10 +99,11 @@ pub fn is_extended_at(rank: Rank, signature: Signature) -> Bool {
 // The ranks that were signed, but extend no end, from the lowest up.
 pub fn ranks_unextended(signature: Signature) -> List<Rank> {
   claim every rank: Rank {
-    spec added = signature.flourishes.filter(it => it.rank == rank)
     result.has(rank)
-      == (not added.is_empty()
-        and (every flourish in added { not begins_at_an_end(flourish, signature) }))
+      == ((any it in signature.flourishes { it.rank == rank })
+        and not (any it in signature.flourishes {
+          it.rank == rank and begins_at_an_end(it, signature)
+        }))
   }
 
   Rank.all.filter(

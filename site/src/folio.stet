@@ -134,6 +134,7 @@ pub fn Folio.change_nib(edit self, nib: Nib) -> Bool {
 
   claim if fails or nib == old @signature.nib { identical(self, old self) }
   claim if (old @signature).rank() == :plain { succeeds }
+  claim if succeeds and result { @signature == refit.with_nib(old @signature, nib) }
 
   nib != @signature.nib and @change_to(refit.with_nib(@signature, nib), copy @guest)
 }

@@ -6,7 +6,7 @@ import ./ends
 import ./nib { Nib }
 import ./notches
 import ./ranks { Rank }
-import ./signature { Flourish, Objection, Signature, Stroke }
+import ./signature { Flourish, Objection, Signature, Stroke, accepts_the_next }
 
 // A flourish that can't be drawn with the new nib, and the rule that it would break.
 pub data Clash { flourish: Flourish, objection: Objection }
@@ -20,6 +20,13 @@ pub fn with_nib(signature: Signature, nib: Nib) -> Signature {
       and result.strokes == signature.strokes
       and result.bodies == notches.notched_bodies(signature.strokes, nib)
       and is_same_design(result.flourishes, signature.flourishes)
+  }
+
+  // If the rules allow the very same flourishes with this nib, it isn't refused, and no dot moves.
+  claim every whole: Signature {
+    if is_made_of(whole, nib, signature.strokes, signature.flourishes) {
+      succeeds and result == whole
+    }
   }
 
   // No signing comes to say that it found no free end.
@@ -62,9 +69,29 @@ pub spec fn is_same_design(now: [Flourish], before: [Flourish]) -> Bool {
     })
 }
 
+spec fn is_made_of(whole: Signature, nib: Nib, strokes: [Stroke], flourishes: [Flourish]) -> Bool {
+  whole.nib == nib
+    and whole.strokes == strokes
+    and whole.bodies == notches.notched_bodies(strokes, nib)
+    and whole.flourishes == flourishes
+}
+
 fn drawn(nib: Nib, strokes: [Stroke], flourishes: [Flourish]) -> Signature {
+  claim if succeeds { is_made_of(result, nib, strokes, flourishes) }
+  claim every whole: Signature {
+    if is_made_of(whole, nib, strokes, flourishes) { succeeds and result == whole }
+  }
+
   var signature = Signature(nib, strokes)
-  for flourish in flourishes {
+  for i, flourish in flourishes {
+    invariant is_made_of(signature, nib, strokes, flourishes[..i])
+
+    prove every whole: Signature {
+      if is_made_of(whole, nib, strokes, flourishes) { signature.accepts(flourish) }
+    } by {
+      if is_made_of(whole, nib, strokes, flourishes) { accepts_the_next(signature, whole, i) }
+    }
+
     if signature.add(flourish) is some(objection) { fail Clash { flourish, objection } }
   }
 
