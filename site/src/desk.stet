@@ -116,7 +116,7 @@ pub fn change_nib(cut: Cut) {
   }
 
   bent = @work.flourishes.count(flourish => not before.has(flourish))
-  if bent > 0 { toasts.show(wording.bent(bent), duration: 8s) }
+  if bent > 0 { toasts.show(wording.bent(bent)) }
 }
 
 pub fn dip_into(chosen: Inkwell) {
