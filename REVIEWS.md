@@ -58,3 +58,72 @@ ticket lets stand. This is what they come to.
    a second, and reload the first. Its pad is blank, and Lady Jane is gone.
 7. **Another tab can undo the choice of ink.** Choose Blue and gold in one tab, sign a name in a second
    that was already open, and reload the first. It's back to Black and crimson, and so are the guests.
+
+## 2027-01-09, a second review, at c2a2f24
+
+The code hasn't changed since the review above, so its findings stand, and aren't repeated here.
+
+### What was tried
+
+- In Chromium, writing at a real hand's pace without waiting for the page: just after loading, on a
+  processor slowed four times, and while 150 monarchs were being read and signed.
+- Double clicks on the list's buttons, the keyboard, dragging a guest, changes and a reload during Sign
+  everyone, Back to a page that another tab had changed, a saved name cut short, the downloaded files,
+  and the printed sheet on A4 and Letter.
+- In tests that aren't committed: addresses of two and three lines, lines of different sizes, and 400
+  names with the nib changed after each signing. None of those 3,079 changes took a flourish across the
+  handwriting, and every rank could be signed.
+
+No proved rule was seen to fail, and nothing panicked.
+
+### Bugs
+
+**1. An address can print at a fifth of its proper size on an envelope, with no warning.** Choose DL, and
+write and add each of these, unsigned. "Joined" is `samples.joined_up`, scaled, and "printed" has the
+letters of `alphabet`. Places are where each line's baseline begins, in the pad's points.
+
+| The writing | Small letters on the pad | The ink on the envelope | Its small letters |
+|-|-|-|-|
+| Joined "Alder Lane" at (60, 150), "Heald Hill" at (60, 266) | 33 | 31 × 13 mm | 2.1 mm |
+| Joined "Lady" at (100, 200), "Jane" at (400, 330), "Hill" at (700, 460) | 40 | 35 × 16 mm | 1.7 mm |
+| Printed "David Ross" at (60, 150), "Park Road" at (220, 240), "Dover" at (380, 330) | 30 | 40 × 20 mm | 2.5 mm |
+
+README.md says that the ink is "as large as fits, with small letters at most 10 mm tall", and there's
+room for 200 × 70 mm. So the first should be about 150 mm wide, and "Linda Allen" over "Heald Hill" does
+come out at 162. The second is under 2 mm, and has no remark. Nothing on the page makes a piece larger.
+
+README.md allows that a body may take in capitals, and that close lines may share one. But none of these
+lines overlap, and it doesn't say that an envelope can shrink this much. Of 600 joined two-line addresses,
+with baselines 3 to 4.2 small letters apart, 37 would have letters of under 3.4 mm. So would 5 of 600
+printed ones.
+
+**2. A stroke that's begun about 3.5 seconds after the pad is first blank loses its shape.** Load the page
+with no saved name, wait 3.4 to 3.7 seconds, and write an S 160 points tall in 0.6 seconds, by mouse or
+stylus. The stroke should follow the pen, since the brief says that the handwriting is never altered.
+The top curve of the S became a straight line, up to 67 points from the pen's path, and was saved so.
+
+The same S begun at 6 seconds was true to within 3 points. The browser delivered all 58 of the pen's
+moves each time, counting those that it had coalesced. It also happens after the first Add to guest
+list, if the page was loaded with a name. The bad moment lasts about 0.3 seconds on this machine. With
+the processor slowed four times, as a tablet's might be, 4 of 8 first strokes that were begun between 1
+and 5.6 seconds were out by 36 points or more.
+
+**3. A double click on Open writes a dot on the guest's name.** In a window of 1300 × 900, add Henry six
+times, unsigned. Press "6 guests listed", and double-click guest 1's Open. The pad should have a copy of
+Henry, with three strokes. The page jumps to the pad, and the second click adds a fourth stroke, which
+Keep changes then saves. It happened with 60 to 300 ms between the clicks, whenever the pad came to lie
+under the pointer. Undo takes the dot off, if it's noticed.
+
+**4. Sign everyone counts guests that it didn't sign.** This one is small. Sign six unsigned guests up to
+emperor, and remove two before they're done. It should say that four were signed, but says "Signed 6 of 6
+guests up to Emperor." Take both back, and that line stays above two guests who are "As written".
+
+### For the owner to decide
+
+1. **Full printed names come out too small on place cards more often than short ones.** README.md's
+   account of the proofs warns only of "a short printed name". Of 120 emperors such as "Mr John Smith"
+   and "Hannah Taylor", in the hands of `crowd.hand_for`, 54 had small letters under 1.8 mm and no
+   warning. The least were 1.1 mm. The review above found 22 in 232 for mostly shorter names.
+2. **Only the longest line has to be legible,** as the guest list's ticket asked. Print "Anna Lee" at size
+   70, with "and guest" under it at 25, and sign it up to emperor. The card's second line has small
+   letters of 0.7 or 0.8 mm, and nothing warns of that line.
