@@ -1,4 +1,5 @@
 // The paper that's written on.
+import browser
 import ./desk
 import ./framing
 import ./grip { Pointer }
@@ -11,6 +12,25 @@ import ./working { Legend, Markings }
 
 fn place_of(pointer: PointerEvent) -> Vector {
   at(pointer.x, pointer.y) * (pad_width / max(pointer.width, 1.0))
+}
+
+// A page that's busy hears of several moves as one, which has only the last of their places. The
+// browser gives the rest, though only on https and localhost.
+fn places_passed(move: PointerEvent) -> List<Vector> {
+  merged = browser.event_of(move.handle)?.as<browser.PointerEvent>()
+  parts = if merged is some(it) and it.supports("getCoalescedEvents") {
+    it.get_coalesced_events()
+  } else {
+    []
+  }
+
+  if parts.is_empty() { return [place_of(move)] }
+  (left, top) = (move.client_x - move.x, move.client_y - move.y)
+  parts.map(part => place_of(PointerEvent {
+    ..move,
+    x: part.client_x - left,
+    y: part.client_y - top,
+  }))
 }
 
 pub fn kind_of(pointer: PointerEvent) -> Pointer {
@@ -28,7 +48,7 @@ pub view Pad() {
       on.pointerdown={
         if event.button == 0 { desk.put_pen_down(kind_of(event), event.id, place_of(event)) }
       }
-      on.pointermove={desk.move_pen(event.id, place_of(event))}
+      on.pointermove={for place in places_passed(event) { desk.move_pen(event.id, place) }}
       on.pointerup={desk.lift_pen(event.id)}
       on.pointercancel={desk.lift_pen(event.id)}
     >
