@@ -1,5 +1,5 @@
 import json
-import test_tabs { css, wait }
+import test_tabs { BrowserTab, css, wait }
 import ./hands
 import ./helpers { captions, ink_in, invite, open_desk, pieces, point, press, reload, shelve, sign }
 import ./inspector { attributes_in }
@@ -290,4 +290,67 @@ test "changes that can't be saved stay on the pad, and the guest stays as it was
   press(tab, "Keep changes")
   expect tab.has_text(css(".toast"), "The changes couldn't be saved")
   expect pieces(tab) == [henry] and tab.texts(css(".standing h2")) == ["Clerk"]
+}
+
+fn warns(tab: BrowserTab) -> Bool {
+  expect tab.is_visible("Keep changes")
+  tab.texts(css(".guest-bar p")) != ["This is a copy of guest 1."]
+}
+
+fn sign_everyone(tab: BrowserTab, rank: Rank) {
+  tab.type("up to", rank.title)
+  press(tab, "Sign everyone")
+  expect captions(tab) == ["1. {rank.title}"]
+}
+
+test "the warning that a guest has changed outlasts a reload, and shows in a second tab" {
+  set_time_limit(120s)
+  tab = open_desk()
+  henry = invite(tab, "Henry")
+  press(tab, "Open guest 1")
+  reload(tab)
+  expect not warns(tab)
+  sign_everyone(tab, :duke)
+  expect tab.texts(css(".guest-bar p"))
+    == ["This is a copy of guest 1, who has changed since. Keep changes would replace that."]
+  reload(tab)
+  second = open_desk()
+  wait(1s)
+  expect warns(tab) and warns(second)
+  press(tab, "Keep changes")
+  expect pieces(tab) == [henry] and captions(tab) == ["1. As written"] and not warns(tab)
+  reload(tab)
+  expect not warns(tab)
+}
+
+test "the warning comes back with the old copy at Undo, and goes at Redo" {
+  set_time_limit(120s)
+  tab = open_desk()
+  _ = invite(tab, "Henry")
+  for button in ["Open guest 1", "Poster"] { press(tab, button) }
+  sign_everyone(tab, :duke)
+  press(tab, "Open guest 1")
+  for _ in 0..7 {
+    expect not warns(tab)
+    tab.click("Undo")
+  }
+
+  expect tab.attribute("Poster", "aria-pressed") == "true" and warns(tab)
+  for _ in 0..7 {
+    tab.click("Redo")
+    expect not warns(tab)
+  }
+}
+
+test "a pad that was saved with nothing but its guest's id warns, until its changes are kept" {
+  tab = open_desk()
+  shelve(tab, [guest.text_of(hands.signature_of(Sample.henry.strokes()))])
+  before = Keepsake { strokes: Sample.henry.strokes(), guest: "000" }
+  tab.store(:local, "signature", json.encode(before))
+  reload(tab)
+  expect warns(tab)
+  press(tab, "Keep changes")
+  expect not warns(tab)
+  reload(tab)
+  expect not warns(tab)
 }
