@@ -103,6 +103,9 @@ test "whatever two tabs do, each warns just when the guest has changed since its
   set_time_limit(120s)
   var dice = random.new(each(0..8)), model = Model {}
   var desks = [Desk { tab: open_desk() }, Desk { tab: open_desk() }]
+
+  // A blank pad would spend the test's time on its specimen.
+  for desk in desks { desk.tab.click("Henry") }
   shelve(desks[0].tab, [guest.text_of(hands.signature_of(hands.li()))])
   reload(desks[1].tab)
   for edit desk in desks { model.follow(edit desk, :open) }

@@ -3,7 +3,7 @@ import storage
 import widgets/toasts
 import ./folio { Folio }
 import ./grip { Grip, Pointer }
-import ./keepsake { Keepsake }
+import ./keepsake { Keepsake, Source }
 import ./picture
 import ./ranks { Rank }
 import ./samples { Sample }
@@ -30,6 +30,7 @@ pub var drawn = 1.0
 pub live trail = @grip.trail
 pub live ignores_fingers = @grip.ignores_fingers
 pub live work = @folio.signature
+pub live source = @folio.source()
 pub live rank = @work.rank()
 pub live is_blank = @work.strokes.is_empty()
 pub live is_signed = @rank != :plain
@@ -46,7 +47,7 @@ task own_up_to_losses {
 
 fn warn(text: Str) { toasts.show(text, kind: :warning, duration: 0s) }
 
-fn keep() { @kept.set(keepsake.of(@work, @inkwell, guest: @folio.guest)) }
+fn keep() { @kept.set(keepsake.of(@work, @inkwell, source: @source)) }
 
 // An empty desk has only its nib to keep, and that mustn't replace a name from another tab.
 fn keep_nib() {
@@ -100,10 +101,21 @@ pub fn clear_away(saved: Signature) {
   settle()
 }
 
-pub fn open(saved: Signature, guest: Text) {
+pub fn open(saved: Signature, source: Source) {
   change(it => {
-    it.open(saved, guest)
+    it.open(saved, source)
     true
+  })
+}
+
+// This is no change to the name, so it mustn't replace one that another tab has saved since.
+pub fn mark_kept(opening: Int, edition: Text) {
+  @folio.mark_kept(opening, edition)
+  here = keepsake.of(@work, @inkwell, source: @source)
+  @kept.change(it => {
+    if it == (Keepsake { ..here, inkwell: it.inkwell, edition: it.edition }) {
+      it.edition = here.edition
+    }
   })
 }
 

@@ -2,7 +2,7 @@
 // so these methods are all that can happen to it.
 import extra/undo { History }
 import ./ends { is_end_of }
-import ./keepsake { Keepsake }
+import ./keepsake { Keepsake, Source }
 import ./nib { Nib }
 import ./ranks { Rank }
 import ./refit
@@ -11,12 +11,14 @@ import ./signature { Signature, Stroke }
 import ./wording
 
 // Undo brings back whose name it was too, or Keep changes could give one guest another's name.
-data State { signature: Signature, guest: Text? }
+data State { signature: Signature, opening: Int? }
 
-// `guest` is the id of the guest that the name was opened from.
+// Each opening of a guest has a place in `sources`, and `opening` is that of the name on the pad.
+// They're apart from the states, since keeping one state of a copy brings all of it up to date.
 pub type Folio {
   pub readonly signature: Signature,
-  pub readonly guest: Text?,
+  pub readonly opening: Int?,
+  sources: List<Source>,
   history: History<State>,
 }
   // However a Folio was made, it has room for every step, so Undo forgets none.
@@ -39,9 +41,17 @@ pub type Folio {
     @state() == (old self).state() or @undone() == (old self).state()
   }
   // Working on a name never makes it another guest's.
-  claim every pub method except [begin_again, open, undo, redo] { @guest == old @guest }
+  claim every pub method except [begin_again, open, undo, redo] {
+    @opening == old @opening and @source()?.guest == (old self).source()?.guest
+  }
+  // Only keeping a copy makes it pass for a newer edition than the one that was opened.
+  claim every pub method except [mark_kept] {
+    every i, source in old @sources { @sources.get(i) == source }
+  }
 
-fn Folio.state(self) -> State { State { signature: @signature, guest: @guest } }
+fn Folio.state(self) -> State { State { signature: @signature, opening: @opening } }
+
+pub fn Folio.source(self) -> Source? { @sources.get(try @opening) }
 
 spec fn keeps_handwriting(now: Signature, before: Signature) -> Bool {
   (every i, stroke in before.strokes { now.strokes.get(i) == stroke })
@@ -71,12 +81,14 @@ spec fn extends_or_owns_up(now: Signature, before: Signature) -> Bool {
 // After a reload, the signings can still be undone one by one.
 pub fn Folio.new(kept: Keepsake) -> Folio {
   claim result.signature == kept.signature()
+  claim result.signature.strokes.is_empty() or result.source() == kept.source()
 
   signature = kept.signature()
-  guest = if signature.strokes.is_empty() { none } else { kept.guest }
+  sources: List<Source> = if kept.source() is some(source) { [source] } else { [] }
+  opening: Int? = if signature.strokes.is_empty() or sources.is_empty() { none } else { 0 }
   var history = History<State>.new(max_steps: Size.largest())
-  for step in steps_up_to(signature) { history.record(State { signature: step, guest }) }
-  Folio { signature, guest, history }
+  for step in steps_up_to(signature) { history.record(State { signature: step, opening }) }
+  Folio { signature, opening, sources, history }
 }
 
 // The name as it was before each of its signings, with the unsigned name first.
@@ -93,14 +105,30 @@ fn steps_up_to(signature: Signature) -> List<Signature> {
 }
 
 // A guest is copied as if it were written and then signed, so that its signings can be undone too.
-pub fn Folio.open(edit self, take signature: Signature, guest: Text) {
-  claim @signature == signature and @guest == guest
+pub fn Folio.open(edit self, take signature: Signature, source: Source) {
+  claim @signature == signature and @source() == source
   claim if signature.flourishes.is_empty() {
     @state() == (old self).state() or @undone() == (old self).state()
   }
 
-  for step in steps_up_to(signature) { _ = @change_to(step, guest) }
-  _ = @change_to(signature, guest)
+  steps = steps_up_to(signature)
+
+  // If this copy begins just as the pad is, it's the same one, and Undo needs no step for that.
+  is_same_copy = @source() == source and @signature == (steps.first() else signature)
+  opening: Int? = if is_same_copy { copy @opening } else { @sources.size }
+  if not is_same_copy { @sources.push(source) }
+  for step in steps { _ = @change_to(step, opening) }
+  _ = @change_to(signature, opening)
+}
+
+// The copy from this opening has replaced its guest. It may not be on the pad any longer.
+pub fn Folio.mark_kept(edit self, opening: Int, edition: Text) {
+  claim @state() == (old self).state()
+  claim every i, source in old @sources {
+    @sources.get(i) == (if i == opening { Source { ..source, edition } } else { source })
+  }
+
+  @sources[opening].edition = edition
 }
 
 // Each of the changes below says whether it made any difference.
@@ -108,7 +136,7 @@ pub fn Folio.open(edit self, take signature: Signature, guest: Text) {
 pub fn Folio.begin_again(edit self, take strokes: List<Stroke>) -> Bool {
   claim @signature.strokes == strokes and @signature.flourishes.is_empty()
   claim @signature.nib == old @signature.nib
-  claim @guest is none
+  claim @source() is none
 
   @change_to(Signature(@signature.nib, strokes), none)
 }
@@ -120,7 +148,7 @@ pub fn Folio.write(edit self, stroke: Stroke) -> Bool {
   }
 
   @signature.rank() == :plain
-    and @change_to(Signature(@signature.nib, @signature.strokes + [stroke]), copy @guest)
+    and @change_to(Signature(@signature.nib, @signature.strokes + [stroke]), copy @opening)
 }
 
 // This fails if a flourish would break a rule with the new nib, even when it's bent a little.
@@ -136,7 +164,7 @@ pub fn Folio.change_nib(edit self, nib: Nib) -> Bool {
   claim if (old @signature).rank() == :plain { succeeds }
   claim if succeeds and result { @signature == refit.with_nib(old @signature, nib) }
 
-  nib != @signature.nib and @change_to(refit.with_nib(@signature, nib), copy @guest)
+  nib != @signature.nib and @change_to(refit.with_nib(@signature, nib), copy @opening)
 }
 
 // Returns the drafts that were rejected, or none if nothing could be added.
@@ -180,15 +208,15 @@ fn Folio.promote(edit self, take signature: Signature, rank: Rank, seed: Int) ->
 
   rejected = scribe.sign_as(edit signature, rank, seed)
   if signature.rank() != rank { return none }
-  _ = @change_to(signature, copy @guest)
+  _ = @change_to(signature, copy @opening)
   rejected
 }
 
-fn Folio.change_to(edit self, take signature: Signature, take guest: Text?) -> Bool {
-  if signature == @signature and guest == @guest { return false }
+fn Folio.change_to(edit self, take signature: Signature, opening: Int?) -> Bool {
+  if signature == @signature and opening == @opening { return false }
   @history.record(State {
     signature: replace(edit @signature, signature),
-    guest: replace(edit @guest, guest),
+    opening: replace(edit @opening, opening),
   })
 
   true
@@ -218,7 +246,7 @@ pub fn Folio.redo(edit self) -> Bool {
 
 fn Folio.become(edit self, state: State) {
   @signature = state.signature
-  @guest = state.guest
+  @opening = state.opening
 }
 
 // What Undo and Redo would bring back. These are only for the claims.

@@ -190,11 +190,12 @@ test "each try at a baron extends an end that the knight's signature had" {
 test "a guest that's opened can be undone to its handwriting, written on, and is still that guest" {
   var folio = signed(1)
   (before, guest) = (copy folio.signature, hands.signed_as(Sample.henry.strokes(), :notary))
-  folio.open(guest, "henry")
+  henry = Source { guest: "henry", edition: "first" }
+  folio.open(guest, henry)
   for earlier in signings_before(guest).reversed() {
-    expect folio.undo() and folio.signature == earlier and folio.guest == "henry"
+    expect folio.undo() and folio.signature == earlier and folio.source() == henry
   }
 
-  expect folio.write(hands.through([(800.0, 260.0), (800.0, 340.0)])) and folio.guest == "henry"
-  expect folio.undo() and folio.undo() and folio.signature == before and folio.guest is none
+  expect folio.write(hands.through([(800.0, 260.0), (800.0, 340.0)])) and folio.source() == henry
+  expect folio.undo() and folio.undo() and folio.signature == before and folio.source() is none
 }

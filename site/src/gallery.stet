@@ -28,7 +28,7 @@ pub view GuestBar() {
           "."
         }
       </p>
-    } else if desk.folio.guest is not none and not guests.is_loading {
+    } else if desk.source is not none and not guests.is_loading {
       <p role="status">"This is a copy of a guest who's no longer listed."</p>
     }
     <button class="link end" on.click={Window.scroll_to("guests")}>
@@ -122,7 +122,7 @@ view Tile(id: Text) {
   live number = guests.number_of(id) else 0
   live reading = guests.readings.get(id)
 
-  <div class="guest" class.opened={desk.folio.guest == id}>
+  <div class="guest" class.opened={desk.source?.guest == id}>
     <div class="piece" style.aspect-ratio="{guests.stock.width} / {guests.stock.height}">
       if @reading is some(reading) {
         if reading.guest is some(guest) {

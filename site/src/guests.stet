@@ -5,6 +5,7 @@ import worker
 import widgets/toasts
 import ./desk
 import ./guest { Guest }
+import ./keepsake { Source }
 import ./order { Order }
 import ./picture
 import ./shelf { Saved }
@@ -88,14 +89,12 @@ action save_as_new(name: Signature) {
   look_again()
 }
 
-// The version that this tab last opened or kept, of each guest that it has worked on.
-var worked_on = Map<Text, Text>()
-
 // The guest whose name is on the pad, unless it has been removed.
-pub live opened = @shelved.get(desk.folio.guest else "")
+pub live opened = @shelved.get(desk.source?.guest else "")
 
+// This is also true of a copy whose edition isn't known.
 pub live opened_has_changed =
-  @opened is some(saved) and @worked_on.get(saved.id) is some(seen) and seen != saved.version
+  @opened is some(saved) and desk.source?.edition != shelf.edition_of(saved.version)
 
 pub action open(id: Text) {
   restart if running
@@ -106,8 +105,7 @@ pub action open(id: Text) {
     return
   }
 
-  desk.open(name, id)
-  @worked_on[id] = saved.version
+  desk.open(name, Source { guest: id, edition: shelf.edition_of(saved.version) })
   Window.scroll_to("desk")
   Window.focus("desk")
 }
@@ -116,12 +114,15 @@ pub action keep_changes() {
   skip if running
 
   saved = copy @opened else return
-  file = shelf.new_file(guest.text_of(desk.finished_name() else return))
+  opening = desk.folio.opening else return
+  file = await saved.next_file(guest.text_of(desk.finished_name() else return))
   outcome = await shelf.swap(saved.id, saved.version, file)
-  if outcome == :saved { @worked_on[saved.id] = Files.name(file) }
   await look_at_shelf()
   match outcome {
-    :saved => toasts.show("Kept the changes.", kind: :success)
+    :saved => {
+      desk.mark_kept(opening, shelf.edition_of(Files.name(file)))
+      toasts.show("Kept the changes.", kind: :success)
+    }
     :overtaken =>
       complain("This guest has only just been changed or removed, so nothing was replaced.")
     :failed => complain(

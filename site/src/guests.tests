@@ -1,4 +1,5 @@
 import json
+import sim { always }
 import test_tabs { BrowserTab, css, wait }
 import ./hands
 import ./helpers { captions, ink_in, invite, open_desk, pieces, point, press, reload, shelve, sign }
@@ -353,4 +354,34 @@ test "a pad that was saved with nothing but its guest's id warns, until its chan
   expect not warns(tab)
   reload(tab)
   expect not warns(tab)
+}
+
+test "no warning shows even for a moment as changes are kept, or when the guest is kept as it was" {
+  set_time_limit(120s)
+  (first, second) = (open_desk(), open_desk())
+  _ = invite(first, "Henry")
+  for tab in [first, second] { press(tab, "Open guest 1") }
+  always(
+    () => not first.has_text(css(".guest-bar"), "has changed"),
+    () => {
+      for button in ["Keep changes", "Remove guest 1", "Take back the removal"] {
+        press(second, button)
+      }
+
+      for button in ["Poster", "Keep changes", "Undo"] { press(first, button) }
+    },
+  )
+
+  expect not warns(first) and warns(second)
+}
+
+test "Keep changes leaves the saved pad to a tab whose name was changed later" {
+  set_time_limit(120s)
+  (first, second) = (open_desk(), open_desk())
+  _ = invite(first, "Henry")
+  for button in ["Open guest 1", "Poster"] { press(first, button) }
+  for button in ["Open guest 1", "Fine"] { press(second, button) }
+  press(first, "Keep changes")
+  reload(first)
+  expect first.attribute("Fine", "aria-pressed") == "true" and warns(first)
 }

@@ -5,23 +5,38 @@ import ./notches
 import ./signature { Flourish, Signature, Stroke, accepts_the_next, is_begun_as }
 import ./stationery { Cut, Inkwell }
 
-// `guest` is the id of the guest that the pad's name was opened from.
+// The id of the guest that a name is a copy of, and that guest's edition when the copy was opened
+// or last kept. Earlier versions of the page saved no edition.
+pub data Source { guest: Text, edition: Text? }
+
+// `guest` and `edition` are the Source of the pad's name.
 pub data Keepsake {
   cut: Cut = Cut {},
   inkwell: Inkwell = :crimson,
   strokes: List<Stroke> = [],
   flourishes: List<Flourish> = [],
   guest: Text? = none,
+  edition: Text? = none,
 }
 
 pub Keepsake is Json
 
-pub fn of(signature: Signature, inkwell: Inkwell, guest: Text? = none) -> Keepsake {
+pub fn of(signature: Signature, inkwell: Inkwell, source: Source? = none) -> Keepsake {
   claim result.strokes == signature.strokes and result.flourishes == signature.flourishes
+  claim result.source() == source
 
   cut = stationery.cut_of(signature.nib)
-  Keepsake { cut, inkwell, strokes: signature.strokes, flourishes: signature.flourishes, guest }
+  Keepsake {
+    cut,
+    inkwell,
+    strokes: signature.strokes,
+    flourishes: signature.flourishes,
+    guest: source?.guest,
+    edition: source?.edition,
+  }
 }
+
+pub fn Keepsake.source(self) -> Source? { Source { guest: try @guest, edition: @edition } }
 
 // Whether this is the keepsake of a name that a pen wrote, with one of the page's nibs.
 spec fn Keepsake.is_of(self, original: Signature) -> Bool {

@@ -10,7 +10,23 @@ pub data Saved { id: Text, version: Text, file: File }
 
 fn saved_as(id: Str, file: File) -> Saved { Saved { id, version: Files.name(file), file } }
 
-pub fn new_file(text: Str) -> File { Files.from_bytes(page.uuid(), "application/json", text) }
+// A version begins with an edition, which stays the same for as long as the guest does.
+pub fn edition_of(version: Str) -> Str { version.cut(' ').0 }
+
+pub fn new_file(text: Str) -> File { file_in(page.uuid(), text) }
+
+// A file to take this one's place, which may say just the same.
+pub fn Saved.next_file(self, text: Str) -> File {
+  if await Files.read_text(@file) == text {
+    file_in(edition_of(@version), text)
+  } else {
+    new_file(text)
+  }
+}
+
+fn file_in(edition: Str, text: Str) -> File {
+  Files.from_bytes("{edition} {page.uuid()}", "application/json", text)
+}
 
 // Ids sort by their age, which gives a place to a guest whose place wasn't saved.
 pub fn new_id() -> Text { "{Clock.now().ms().zero_pad(15)}-{page.uuid()}" }
