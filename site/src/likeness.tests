@@ -4,6 +4,7 @@ import ./hands
 import ./inspector { attributes_in, ink_on }
 import ./picture
 import ./samples { Sample }
+import ./signature { Stroke }
 import ./scribe
 import ./vector { at }
 
@@ -90,6 +91,29 @@ test "on any stationery the ink is centered, out of the margins, and as large as
     letters = scale * F64(guest.letters) / 10.0
     expect 2.0 <= letters <= 10.001
     expect letters > 9.99 or min(ink.low.x - low.x, ink.low.y - low.y) < 0.05
+  }
+}
+
+// A line in the samples' hand, with small letters of this size, whose baseline begins at (x, y).
+fn joined_at(text: Str, size: F64, x: F64, y: F64) -> List<Stroke> {
+  strokes = samples.joined_up(text)
+  left = vector.bounds_of(strokes.flat_map(it => it.dots.map(vector.of_dot))).low.x
+  hands.moved(strokes, place => at(x, y) + (place - at(left, 360.0)) * (size / sample_letters))
+}
+
+test "an address isn't shrunk to a fraction of the room, though its lines are taken for one" {
+  two = joined_at("Alder Lane", 33.0, 60.0, 150.0) + joined_at("Heald Hill", 33.0, 60.0, 266.0)
+  three = joined_at("Lady", 40.0, 100.0, 200.0)
+    + joined_at("Jane", 40.0, 400.0, 330.0)
+    + joined_at("Hill", 40.0, 700.0, 460.0)
+  for (strokes, stock, least, middle) in [
+    (two, Stock.dl, 70.0, at(110.0, 65.0)),
+    (two, Stock.card, 70.0, at(45.0, 25.0)),
+    (three, Stock.dl, 120.0, at(110.0, 65.0)),
+    (three, Stock.card, 79.9, at(45.0, 25.0)),
+  ] {
+    (ink, _) = ink_on(file_of(hands.signature_of(strokes), stock))
+    expect ink.width() >= least and ink.middle().distance_to(middle) < 0.1
   }
 }
 
