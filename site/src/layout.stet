@@ -1,5 +1,6 @@
 // Where a name goes on a card or an envelope. Lengths on the stationery are in whole nanometers, so
 // that no rounding can put ink in a margin.
+import ./dots { steps_per_point }
 import ./nib { Spot, outline_width }
 import ./ranks { Rank }
 import ./stationery { Stock }
@@ -80,10 +81,18 @@ pub fn place(ink: Extent, letters: Letters, stock: Stock) -> Placement {
 }
 
 spec fn fits(ink: Extent, letters: Letters, stock: Stock, scale: Int) -> Bool {
-  scale >= 0
-    and scale * letters <= 10 * mm
-    and scale * (ink.right - ink.left) <= (stock.width - 2 * stock.margin) * mm
+  scale >= 0 and scale * letters <= 10 * mm and has_room(ink, stock, scale)
+}
+
+spec fn has_room(ink: Extent, stock: Stock, scale: Int) -> Bool {
+  scale * (ink.right - ink.left) <= (stock.width - 2 * stock.margin) * mm
     and scale * (ink.bottom - ink.top) <= (stock.height - stock.top_margin - stock.margin) * mm
+}
+
+// Whether the ink has 0.15 mm for each point of the pad, or else all the room that there is.
+pub spec fn is_large_enough(ink: Extent, placement: Placement, stock: Stock) -> Bool {
+  100 * placement.scale * steps_per_point >= 15 * mm
+    or not has_room(ink, stock, placement.scale + 1)
 }
 
 // A name as it stood at one of its ranks, when it had this many flourishes.

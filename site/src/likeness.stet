@@ -82,6 +82,9 @@ pub fn Likeness.piece(self, stock: Stock) -> Piece {
   claim result.layout == layout.lay_out(@stages, @letters, stock)
   claim @stages.has(result.layout.stage) and result.stock == stock
   claim result.layout.placement == layout.place(result.layout.stage.ink, @letters, stock)
+
+  // However wrongly its small letters were measured, only the margins can make a piece tiny.
+  claim layout.is_large_enough(result.layout.stage.ink, result.layout.placement, stock)
   claim result.strokes == @strokes
     and result.flourishes == @flourishes[..result.layout.stage.flourishes]
 
