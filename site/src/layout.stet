@@ -9,6 +9,9 @@ pub const mm = 1_000_000
 const tallest_letters = 10 * mm
 const shortest_letters = 2 * mm
 
+// The small letters' height can be far overestimated, so their limit stops at 0.15 mm to the point.
+const least_scale = 15 * mm / 100 / steps_per_point
+
 // A box round some ink, in the units of a Dot.
 pub data Extent { left: Int, top: Int, right: Int, bottom: Int } where left < right and top < bottom
 
@@ -72,7 +75,7 @@ pub fn place(ink: Extent, letters: Letters, stock: Stock) -> Placement {
   (width, height) = (ink.right - ink.left, ink.bottom - ink.top)
   across = (stock.width - 2 * stock.margin) * mm
   down = (stock.height - stock.top_margin - stock.margin) * mm
-  scale = min(tallest_letters / letters, min(across / width, down / height))
+  scale = min(max(tallest_letters / letters, least_scale), min(across / width, down / height))
   Placement {
     scale,
     x: stock.margin * mm + (across - scale * width) / 2 - scale * ink.left,
@@ -81,7 +84,7 @@ pub fn place(ink: Extent, letters: Letters, stock: Stock) -> Placement {
 }
 
 spec fn fits(ink: Extent, letters: Letters, stock: Stock, scale: Int) -> Bool {
-  scale >= 0 and scale * letters <= 10 * mm and has_room(ink, stock, scale)
+  scale >= 0 and (scale * letters <= 10 * mm or 100 * scale * steps_per_point <= 15 * mm) and has_room(ink, stock, scale)
 }
 
 spec fn has_room(ink: Extent, stock: Stock, scale: Int) -> Bool {

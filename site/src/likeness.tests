@@ -89,8 +89,8 @@ test "on any stationery the ink is centered, out of the margins, and as large as
       and ink.high.y <= high.y
     expect ink.middle().distance_to((low + high) / 2.0) < 0.01
     letters = scale * F64(guest.letters) / 10.0
-    expect 2.0 <= letters <= 10.001
-    expect letters > 9.99 or min(ink.low.x - low.x, ink.low.y - low.y) < 0.05
+    expect 2.0 <= letters and (letters <= 10.001 or scale <= 0.15)
+    expect (letters > 9.99 and scale >= 0.15) or min(ink.low.x - low.x, ink.low.y - low.y) < 0.05
   }
 }
 
@@ -115,6 +115,12 @@ test "an address isn't shrunk to a fraction of the room, though its lines are ta
     (ink, _) = ink_on(file_of(hands.signature_of(strokes), stock))
     expect ink.width() >= least and ink.middle().distance_to(middle) < 0.1
   }
+}
+
+test "very large writing gets 0.15 mm to the point, though its small letters are then over 10 mm" {
+  large = Hand { size: 100.0, baseline: 400.0 }.print("on").strokes
+  (_, scale) = ink_on(file_of(hands.signature_of(large), each(Stock.all)))
+  expect scale == 0.15
 }
 
 test "blank paper has no likeness" { expect of(hands.signature_of([])) is none }
