@@ -12,12 +12,13 @@ const mouseTypes = { down: "mousePressed", move: "mouseMoved", up: "mouseRelease
 const touchTypes = { down: "touchStart", move: "touchMove", up: "touchEnd" };
 
 // `pointer` is "mouse", "pen" or "touch", and `step` is "down", "move" or "up".
-export function act({ send }, pointer, step, place) {
+export function act({ send }, pointer, step, place, { timestamp, clickCount = 1 } = {}) {
   if (pointer === "touch") {
-    return send("Input.dispatchTouchEvent", { type: touchTypes[step], touchPoints: step === "up" ? [] : [place] });
+    return send("Input.dispatchTouchEvent", { type: touchTypes[step], touchPoints: step === "up" ? [] : [place], timestamp });
   }
   return send("Input.dispatchMouseEvent", {
-    type: mouseTypes[step], ...place, button: "left", buttons: step === "up" ? 0 : 1, clickCount: 1, pointerType: pointer,
+    type: mouseTypes[step], ...place, button: "left", buttons: step === "up" ? 0 : 1, pointerType: pointer,
+    clickCount, timestamp,
   });
 }
 
