@@ -1,7 +1,8 @@
 #!/usr/bin/env node
-// Open takes the page to the pad, so the second half of a double press lands on something else.
+// Two buttons move the page, so the second half of a double press on one lands on something else.
 import assert from "node:assert/strict";
 import { setTimeout as sleep } from "node:timers/promises";
+import { isDeepStrictEqual } from "node:util";
 import { openTab, quit } from "./support/chromium.mjs";
 import { act } from "./support/writing.mjs";
 
@@ -29,6 +30,52 @@ async function pressAt(pointer, place, times) {
 const strokes = () => ask(() => document.querySelectorAll(".camera .stroke").length);
 const isOpen = () => document.activeElement.id === "desk" && !!document.querySelector(".guest.opened");
 
+// All that a stray press could change, and how many steps Undo has.
+async function outcome() {
+  const shown = await ask(() => ({
+    pad: localStorage.signature,
+    words: document.querySelector("main").innerText,
+    focus: document.activeElement.id,
+    selection: String(getSelection()),
+    scrollY,
+  }));
+  let steps = 0;
+  const undo = () => {
+    const button = [...document.querySelectorAll("button:enabled")].find((it) => it.textContent.trim() === "Undo");
+    button?.click();
+    return !!button;
+  };
+  while (await ask(undo)) steps++;
+  return { ...shown, steps };
+}
+
+async function startAfresh() {
+  await click("Amelia");
+  await load();
+  await showsGuests(6);
+  await ask(() => scrollTo(0, 0));
+}
+
+async function placeAfter(button, target) {
+  await startAfresh();
+  await ask((button) => document.querySelector(button).click(), button);
+  await until(() => scrollY > 0);
+  return middleOf(target);
+}
+
+// The button is moved to that place until the page jumps, so that no window's size is relied on.
+async function pressOver(button, place, pointer, times) {
+  await startAfresh();
+  await ask((button, { x, y }) => {
+    const { style } = document.querySelector(button);
+    Object.assign(style, { position: "fixed", zIndex: 9, left: `${x}px`, top: `${y}px`, translate: "-50% -50%" });
+    addEventListener("scroll", () => style.cssText = "", { once: true });
+  }, button, place);
+  await pressAt(pointer, place, times);
+  await until(() => scrollY > 0);
+  return outcome();
+}
+
 try {
   await send("Emulation.setDeviceMetricsOverride", { width: 1300, height: 900, deviceScaleFactor: 1, mobile: false });
   await load();
@@ -51,6 +98,30 @@ try {
     await pressAt("mouse", place, [0, gap]);
     assert.equal(await strokes(), 6);
   }
+
+  // Whatever the second press lands on, and whatever makes it, it's just as if there were none.
+  await click("Open guest 2");
+  await until(() => document.querySelector(".guest-bar").textContent.includes("guest 2"));
+  await click("Sign as");
+  await click("Keep changes");
+  await until(() => document.querySelectorAll(".guest h3")[1].textContent === "2. Clerk");
+  const differing = [];
+  for (const [button, target] of [
+    [open, ".pad"],
+    [open, ".sign"],
+    [open, ".standing h2"],
+    [open, ".guest-bar button"],
+    ["[aria-label='Open guest 2']", ".pad"],
+    [".guest-bar .link", "[aria-label='Remove guest 1']"],
+  ]) {
+    const place = await placeAfter(button, target);
+    const single = await pressOver(button, place, "mouse", [0]);
+    for (const pointer of ["mouse", "touch", "pen"]) {
+      const double = await pressOver(button, place, pointer, [0, 450]);
+      if (!isDeepStrictEqual(double, single)) differing.push(`${pointer} on ${button}, over ${target}`);
+    }
+  }
+  assert.deepEqual(differing, []);
 } finally {
   await quit();
 }
