@@ -5,6 +5,7 @@ import ./desk
 import ./folio { Folio }
 import ./gallery { Gallery, GuestBar }
 import ./grip { Grip }
+import ./jumps
 import ./pad { Pad }
 import ./panel { Standing, Toolbar }
 import ./printing
@@ -50,7 +51,12 @@ view Page() {
     class="dark"
     style.--letters={desk.inkwell.letters}
     style.--flourishes={desk.inkwell.flourishes}
-    on.pointerdown={desk.make_way_for(pad.kind_of(event))}
+    on.pointerdown={
+      desk.make_way_for(pad.kind_of(event))
+
+      // It would otherwise take the focus from the desk, or select a word.
+      if jumps.is_second_half(event) { event.prevent_default() }
+    }
     on.keydown={if @listener.press(event, commands) is some(shortcut) { run(shortcut) }}
   >
     <header>

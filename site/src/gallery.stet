@@ -6,6 +6,7 @@ import ./everyone
 import ./guest { Guest }
 import ./guests
 import ./ink { PieceInk }
+import ./jumps
 import ./printing
 import ./ranks { Rank }
 import ./stationery { Stock }
@@ -141,7 +142,11 @@ view Tile(id: Text) {
           class="small"
           aria-label="Open guest {@number}"
           disabled={@reading?.guest is none}
-          on.click={guests.open(id)}
+          on.click={
+            if jumps.is_second_half(event) { return }
+            jumps.note(event)
+            guests.open(id)
+          }
         >
           "Open"
         </button>

@@ -84,7 +84,9 @@ pub fn place(ink: Extent, letters: Letters, stock: Stock) -> Placement {
 }
 
 spec fn fits(ink: Extent, letters: Letters, stock: Stock, scale: Int) -> Bool {
-  scale >= 0 and (scale * letters <= 10 * mm or 100 * scale * steps_per_point <= 15 * mm) and has_room(ink, stock, scale)
+  scale >= 0
+    and (scale * letters <= 10 * mm or 100 * scale * steps_per_point <= 15 * mm)
+    and has_room(ink, stock, scale)
 }
 
 spec fn has_room(ink: Extent, stock: Stock, scale: Int) -> Bool {

@@ -4,6 +4,7 @@ import ./desk
 import ./framing
 import ./grip { Pointer }
 import ./ink { Ink, Shape }
+import ./jumps
 import ./outline
 import ./pen { pad_height, pad_width }
 import ./specimen
@@ -46,7 +47,9 @@ pub view Pad() {
       role="img"
       aria-label="Writing pad"
       on.pointerdown={
-        if event.button == 0 { desk.put_pen_down(kind_of(event), event.id, place_of(event)) }
+        if event.button == 0 and not jumps.is_second_half(event) {
+          desk.put_pen_down(kind_of(event), event.id, place_of(event))
+        }
       }
       on.pointermove={for place in places_passed(event) { desk.move_pen(event.id, place) }}
       on.pointerup={desk.lift_pen(event.id)}

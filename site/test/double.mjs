@@ -34,7 +34,7 @@ const isOpen = () => document.activeElement.id === "desk" && !!document.querySel
 async function outcome() {
   const shown = await ask(() => ({
     pad: localStorage.signature,
-    words: document.querySelector("main").innerText,
+    words: [...document.querySelectorAll(".desk, .guests, .toast")].map((it) => it.innerText),
     focus: document.activeElement.id,
     selection: String(getSelection()),
     scrollY,
