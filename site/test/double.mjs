@@ -2,7 +2,6 @@
 // Two buttons move the page, so the second half of a double press on one lands on something else.
 import assert from "node:assert/strict";
 import { setTimeout as sleep } from "node:timers/promises";
-import { isDeepStrictEqual } from "node:util";
 import { openTab, quit } from "./support/chromium.mjs";
 import { act } from "./support/writing.mjs";
 
@@ -64,13 +63,16 @@ async function placeAfter(button, target) {
 }
 
 // The button is moved to that place until the page jumps, so that no window's size is relied on.
-async function pressOver(button, place, pointer, times) {
+async function pressOver(button, place, pointer, times, busyFor = 0) {
   await startAfresh();
-  await ask((button, { x, y }) => {
+  await ask((button, { x, y }, busyFor) => {
     const { style } = document.querySelector(button);
     Object.assign(style, { position: "fixed", zIndex: 9, left: `${x}px`, top: `${y}px`, translate: "-50% -50%" });
-    addEventListener("scroll", () => style.cssText = "", { once: true });
-  }, button, place);
+    addEventListener("scroll", () => {
+      style.cssText = "";
+      for (const end = performance.now() + busyFor; performance.now() < end; );
+    }, { once: true });
+  }, button, place, busyFor);
   await pressAt(pointer, place, times);
   await until(() => scrollY > 0);
   return outcome();
@@ -105,7 +107,6 @@ try {
   await click("Sign as");
   await click("Keep changes");
   await until(() => document.querySelectorAll(".guest h3")[1].textContent === "2. Clerk");
-  const differing = [];
   for (const [button, target] of [
     [open, ".pad"],
     [open, ".sign"],
@@ -116,12 +117,11 @@ try {
   ]) {
     const place = await placeAfter(button, target);
     const single = await pressOver(button, place, "mouse", [0]);
-    for (const pointer of ["mouse", "touch", "pen"]) {
-      const double = await pressOver(button, place, pointer, [0, 450]);
-      if (!isDeepStrictEqual(double, single)) differing.push(`${pointer} on ${button}, over ${target}`);
+    for (const [pointer, busyFor] of [["mouse", 0], ["touch", 0], ["pen", 0], ["touch", 700]]) {
+      const double = await pressOver(button, place, pointer, [0, 250], busyFor);
+      assert.deepEqual(double, single, `${pointer} on ${button}, over ${target}, busy for ${busyFor} ms`);
     }
   }
-  assert.deepEqual(differing, []);
 } finally {
   await quit();
 }
