@@ -53,9 +53,7 @@ view Page() {
     style.--flourishes={desk.inkwell.flourishes}
     on.pointerdown={
       desk.make_way_for(pad.kind_of(event))
-
-      // It would otherwise take the focus from the desk, or select a word.
-      if jumps.is_second_half(event) { event.prevent_default() }
+      jumps.screen(event)
     }
     on.keydown={if @listener.press(event, commands) is some(shortcut) { run(shortcut) }}
   >

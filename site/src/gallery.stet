@@ -32,7 +32,13 @@ pub view GuestBar() {
     } else if desk.source is not none and not guests.is_loading {
       <p role="status">"This is a copy of a guest who's no longer listed."</p>
     }
-    <button class="link end" on.click={Window.scroll_to("guests")}>
+    <button
+      class="link end"
+      on.click={
+        jumps.note(event)
+        Window.scroll_to("guests")
+      }
+    >
       <span role="status">"{guests.ids.size.with_noun("guest", "guests")} listed"</span>
       <Icon name={icons.arrow_down}/>
     </button>
@@ -143,7 +149,6 @@ view Tile(id: Text) {
           aria-label="Open guest {@number}"
           disabled={@reading?.guest is none}
           on.click={
-            if jumps.is_second_half(event) { return }
             jumps.note(event)
             guests.open(id)
           }
