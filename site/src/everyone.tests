@@ -155,3 +155,43 @@ test "when two tabs sign everyone at once, no signing that was saved is replaced
 
   for tab in [first, second] { expect captions(tab) == ["1. Notary", "2. Notary"] }
 }
+
+fn wait_for(tab: BrowserTab, line: Str) {
+  for _ in 0..500 {
+    if report(tab) == line { return }
+    wait(1ms)
+  }
+
+  expect report(tab) == line
+}
+
+test "guests who are removed before they're signed aren't counted, and taking one back ends the line" {
+  set_time_limit(120s)
+  tab = open_desk()
+  shelve(tab, List.filled(6, guest.text_of(hands.signature_of(hands.li()))))
+  begin(tab, :emperor)
+  for button in ["Remove guest 6", "Remove guest 5"] { tab.click(button) }
+  wait_for(tab, "Signed 2 of 4 guests up to Emperor so far.")
+  wait(1s)
+  expect report(tab) == "Signed 4 of 4 guests up to Emperor."
+  press(tab, "Take back the removal")
+  expect report(tab) == "" and captions(tab)[4] == "5. As written"
+}
+
+test "the line that nobody is below a clerk goes when somebody is, whichever tab adds him" {
+  set_time_limit(120s)
+  (first, second) = (open_desk(), open_desk())
+  _ = invite(first, "Amelia")
+  for _ in 0..2 {
+    begin(first, :clerk)
+    wait(1s)
+  }
+
+  adder = if each(false, true) { second } else { first }
+  _ = invite(adder, "Lady Jane", signings: 1)
+  expect report(first) == "Nobody is below a Clerk."
+  _ = invite(adder, "Henry")
+  expect report(first) == ""
+  press(first, "Remove guest 3")
+  expect report(first) == ""
+}
