@@ -1,3 +1,4 @@
+import random
 import test_tabs { BrowserTab, becomes_true, css, role, wait }
 import ./alphabet
 import ./hands
@@ -193,5 +194,98 @@ test "the line that nobody is below a clerk goes when somebody is, whichever tab
   _ = invite(adder, "Henry")
   expect report(first) == ""
   press(first, "Remove guest 3")
+  expect report(first) == ""
+}
+
+fn li(rank: Rank) -> Text { guest.text_of(hands.signed_as(hands.li(), rank)) }
+
+// The guests are a notary and two others, and the pad has a name, so that no specimen is signed.
+fn two_tabs() -> (BrowserTab, BrowserTab) {
+  (first, second) = (open_desk(), open_desk())
+  first.click("Henry")
+  shelve(first, [li(:notary), li(:plain), li(:plain)])
+  reload(second)
+  (first, second)
+}
+
+fn says_all_are_signed(line: Str) -> Bool {
+  line == "Nobody is below a Clerk."
+    or (line.words().list() is ["Signed", done, "of", due, _, "up", "to", "Clerk."] and done == due)
+}
+
+type Step = sign | stop | add | remove | take_back | unsign
+
+test "whatever is done to the list, and whenever, the line never invites printing an unsigned guest" {
+  set_time_limit(120s)
+  var dice = random.new(each(0..6))
+  (first, second) = two_tabs()
+  for _ in 0..30 {
+    (tab, number) = (if dice.below(2) == 0 { first } else { second }, 1 + dice.below(3))
+    (presser, buttons): (BrowserTab, List<Text>) = match Step.all[dice.below(Step.all.size)] {
+      :sign => (first, ["Sign everyone"])
+      :stop => (first, ["Stop"])
+      :add => (tab, ["Henry", "Add to guest list"])
+      :remove => (tab, ["Remove guest {number}"])
+      :take_back => (tab, ["Take back the removal"])
+      :unsign => (tab, ["Open guest {number}", "Undo", "Keep changes"])
+    }
+
+    for button in buttons {
+      if first.is_visible(css("#up-to")) { first.type("up to", "Clerk") }
+      if presser.is_visible(button) and presser.is_enabled(button) { presser.click(button) }
+
+      // A guest takes 10 ms to sign, so most presses come in the middle of Sign everyone.
+      for _ in 0..1 + dice.below(4) {
+        wait(4ms)
+        if first.is_enabled("Print the guests") and says_all_are_signed(report(first)) {
+          expect not captions(first).any(it => it.ends_with("As written"))
+        }
+      }
+
+      if button.starts_with("Open") { wait(1s) }
+    }
+  }
+}
+
+test "any last line goes when a guest below its rank comes, and stays through other changes" {
+  set_time_limit(120s)
+  (first, second) = two_tabs()
+  is_stopped = each(false, true)
+  begin(first, :clerk)
+  if is_stopped { first.click("Stop") }
+  wait(1s)
+  line = if is_stopped { "Stopped after signing 0 of 2" } else { "Signed 2 of 2" }
+  for button in [
+    "Move guest 2 later", "Open guest 1", "Undo", "Keep changes", "Add to guest list",
+    "Remove guest 4", "Take back the removal",
+  ] {
+    press(second, button)
+    expect report(first) == "{line} guests up to Clerk."
+  }
+
+  buttons: List<Str> = match each(0..3) {
+    0 => ["Henry", "Add to guest list"]
+    1 => ["Open guest 1", "Undo", "Keep changes"]
+    else => if is_stopped {
+      ["Open guest 2", "Keep changes"]
+    } else {
+      ["Open guest 2", "Undo", "Keep changes"]
+    }
+  }
+
+  for button in buttons { press(second, button) }
+  expect report(first) == ""
+}
+
+test "after Stop, a guest who's removed unsigned is left out, and one who was signed still counts" {
+  set_time_limit(120s)
+  (first, second) = two_tabs()
+  _ = invite(second, "Henry")
+  begin(first, :clerk)
+  wait_for(first, "Signed 1 of 3 guests up to Clerk so far.")
+  press(first, "Stop")
+  for button in ["Remove guest 2", "Remove guest 3"] { press(second, button) }
+  expect report(first) == "Stopped after signing 1 of 2 guests up to Clerk."
+  press(second, "Take back the removal")
   expect report(first) == ""
 }
