@@ -6,22 +6,43 @@ import ./ranks { Rank }
 import ./shelf
 
 // `short` is how many of those who are done fell short of the rank.
-pub data Progress { rank: Rank, due: Int, done: Int = 0, short: Int = 0, has_failed: Bool = false }
+pub data Progress { rank: Rank, due: Int, done: Int, short: Int, has_failed: Bool }
 
-pub var progress: Progress? = none
+// One press of the button. Each guest who was below the rank is waiting, or signed, or fell short.
+data Round {
+  rank: Rank,
+  waiting: List<Text>,
+  signed: Int = 0,
+  short: List<Text> = [],
+  has_failed: Bool = false,
+}
+
+// Guests who have been removed unsigned aren't counted.
+fn Round.progress(self, listed: [Text]) -> Progress {
+  short = @short.count(id => listed.has(id))
+  done = @signed + short
+  due = done + @waiting.count(id => listed.has(id))
+  Progress { rank: @rank, due, done, short, has_failed: @has_failed }
+}
+
+var round: Round? = none
+pub live progress = @round?.progress(guests.ids)
 pub var is_stopping = false
 
 pub action sign(rank: Rank) {
   skip if running
 
   @is_stopping = false
-  due = guests.ids.filter(id => is_below(id, rank))
-  var now = Progress { rank, due: due.size }
-  for id in due {
-    @progress = now
+  var now = Round { rank, waiting: guests.ids.filter(id => is_below(id, rank)) }
+  loop {
+    @round = now
+
+    // A guest who's removed stays waiting, in case the removal is taken back in time.
+    id = copy now.waiting.first_where(it => guests.shelved.has(it)) else break
     match await sign_guest(id, rank) {
-      :done => {}
-      :fell_short => now.short += 1
+      :done => now.signed += 1
+      :fell_short => now.short.push(id)
+      :removed => continue
       :stopped => break
       :failed => {
         now.has_failed = true
@@ -29,24 +50,52 @@ pub action sign(rank: Rank) {
       }
     }
 
-    now.done += 1
+    now.waiting.retain(it => it != id)
   }
 
-  @progress = now
+  @round = now
+  @stayed = @saves
 }
 
 pub fn stop() { @is_stopping = true }
 
+// A guest who has just been saved isn't known to be below anything until it has been read again.
 fn is_below(id: Str, rank: Rank) -> Bool {
-  guests.readings.get(id)?.guest is some(listed) and Int(listed.likeness.rank) < Int(rank)
+  not guests.unread.has(id)
+    and guests.readings.get(id)?.guest is some(listed)
+    and Int(listed.likeness.rank) < Int(rank)
 }
 
-type Ending = done | fell_short | stopped | failed
+data Save { id: Text, version: Text }
+
+live saves = guests.shelved.map((id, saved) => Save { id, version: saved.version })
+live below = @saves.filter(it => @round is some(last) and is_below(it.id, last.rank))
+
+// The guests who have been listed, just as they are, ever since the round ended.
+var stayed = List<Save>()
+
+// The last line goes when a guest below its rank comes. One who came during the round is enough, if
+// the line would say that everyone has been signed.
+task withdraw_report {
+  run while not sign.running
+  restart on @saves, @below
+
+  edit last = @round else return
+
+  // A guest who's taken back from now on comes afresh.
+  @stayed.retain(it => @saves.has(it))
+  last.waiting.retain(id => guests.shelved.has(id))
+  last.short.retain(id => guests.shelved.has(id))
+  is_complete = last.waiting.is_empty() and last.short.is_empty()
+  if @below.any(it => is_complete or not @stayed.has(it)) { @round = none }
+}
+
+type Ending = done | fell_short | removed | stopped | failed
 
 // If the guest is changed while it's being signed, that change stands, and it's signed afresh.
 fn sign_guest(id: Text, rank: Rank) -> Ending {
   loop {
-    saved = copy guests.shelved.get(id) else return :done
+    saved = copy guests.shelved.get(id) else return :removed
     (text, seed) = (await Files.read_text(saved.file) else "", Random.below(1_000_000_000))
     signed = await worker.run(() => guest.signed_up_to(text, rank, seed))
       else guest.signed_up_to(text, rank, seed)

@@ -1,4 +1,5 @@
 import random
+import sim { always }
 import test_tabs { BrowserTab, becomes_true, css, role, wait }
 import ./alphabet
 import ./hands
@@ -175,7 +176,7 @@ test "guests who are removed before they're signed aren't counted, and taking on
   wait_for(tab, "Signed 2 of 4 guests up to Emperor so far.")
   wait(1s)
   expect report(tab) == "Signed 4 of 4 guests up to Emperor."
-  press(tab, "Take back the removal")
+  always(() => not report(tab).starts_with("Stopped"), () => press(tab, "Take back the removal"))
   expect report(tab) == "" and captions(tab)[4] == "5. As written"
 }
 
@@ -288,4 +289,15 @@ test "after Stop, a guest who's removed unsigned is left out, and one who was si
   expect report(first) == "Stopped after signing 1 of 2 guests up to Clerk."
   press(second, "Take back the removal")
   expect report(first) == ""
+}
+
+test "a guest who's taken back before the end is signed too" {
+  set_time_limit(120s)
+  (first, _) = two_tabs()
+  _ = invite(first, "Henry")
+  begin(first, :clerk)
+  first.click("Remove guest 3")
+  wait_for(first, "Signed 1 of 2 guests up to Clerk so far.")
+  press(first, "Take back the removal")
+  expect report(first) == "Signed 3 of 3 guests up to Clerk."
 }
