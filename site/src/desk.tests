@@ -1,8 +1,7 @@
-import gzip
 import json
 import test_tabs { BrowserTab, css, open_blank_tab, wait }
 import ./alphabet
-import ./hands
+import ./hands { line_at }
 import ./helpers { shapes }
 import ./inspector
 import ./outline
@@ -15,12 +14,6 @@ fn open_with(saved: Str) -> BrowserTab {
   tab.store(:local, "signature", saved)
   tab.visit("/")
   tab
-}
-
-// A level line across the whole of Amelia, whose small letters reach from 296 down to 360.
-fn line_at(y: F64) -> Flourish {
-  dots = hands.through([(100.0, y), (900.0, y)]).dots
-  Flourish { rank: :clerk, figure: :swash, root: :apart, loose: :neither, dots }
 }
 
 fn amelia_with(flourishes: [Flourish]) -> Text {
@@ -60,11 +53,8 @@ test "the page says so if it can't read what was saved at all" {
   expect tab.count(css(".toast"), showing: "The saved signature couldn't be read.") == 1
 }
 
-// The page saved this before it cut any notches in a body. Don't make it again.
-const old_save: [u8] = embed "golden/emperor_amelia.json.gz"
-
 test "an emperor that an earlier version saved comes back with every stroke and flourish" {
-  saved = gzip.decompress(old_save).utf8_lossy()
+  saved = hands.old_save()
   before = json.decode<Keepsake>(saved)
   tab = open_with(saved)
   expect before.flourishes.size == 19 and tab.count(css(".toast")) == 0

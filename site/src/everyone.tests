@@ -6,7 +6,6 @@ import ./hands
 import ./helpers { captions, ink_in, invite, open_desk, pieces, press, reload, shapes, shelve }
 import ./inspector
 import ./samples { Sample }
-import ./signature { Flourish }
 
 with test_tabs
 
@@ -83,8 +82,7 @@ test "the list names each rank that found no free end, and none that wasn't sign
     (Rank.knight, [(300.0, 420.0), (700.0, 420.0)]),
     (Rank.baron, [(300.0, 440.0), (700.0, 440.0)]),
   ] {
-    dots = hands.through(places).dots
-    expect name.add(Flourish { rank, figure: :swash, root: :apart, loose: :last, dots }) is none
+    expect name.add(hands.swash(hands.through(places).dots, rank: rank, loose: :last)) is none
   }
 
   tab = open_desk()

@@ -2,7 +2,6 @@ import ./alphabet { Hand }
 import ./hands
 import ./inspector
 import ./samples { Sample }
-import ./scribe
 
 test "a last letter's foot is found, but not a first letter's, a tail or a joined letter's exit" {
   anna = feet_of(alphabet.plain.print("Anna").strokes)
@@ -16,15 +15,12 @@ test "no signing of a printed name drops from its last letter's foot" {
   hand = each(alphabet.plain, alphabet.unsteady, Hand { lean: 0.25, slope: -0.1 })
   strokes = hand.print(each("Anna", "Li", "Ed", "Emma", "Ben", "Jill")).strokes
   for seed in 0..2 {
-    var signature = hands.signature_of(strokes)
-    for rank in 0..4 { _ = scribe.sign(edit signature, 10 * seed + rank) }
-    expect inspector.tails(signature, hand.size) == 0
+    expect inspector.tails(hands.signed_as(strokes, :knight, seed: 10 * seed), hand.size) == 0
   }
 }
 
 test "Li's underline sweeps out from the foot of the i, and comes back under the name" {
-  var signature = hands.signature_of(hands.li())
-  _ = scribe.sign(edit signature, each(1..=5))
+  signature = hands.signed_as(hands.li(), :clerk, seed: each(1..=5))
   underline = signature.flourishes[0].dots
   expect underline.first() == signature.strokes[1].dots.last()
   expect inspector.tails(signature, 80.0) == 0 and underline.any(dot => dot.x < 4650)

@@ -2,8 +2,7 @@ import ./dots { Dot }
 import ./hands
 
 fn straight(rank: Rank, size: Size, y: Int) -> Flourish {
-  dots = List.filled_by(size, i => Dot { x: i * 1000, y })
-  Flourish { rank, figure: :swash, root: :apart, loose: :neither, dots }
+  hands.swash(List.filled_by(size, i => Dot { x: i * 1000, y }), rank: rank)
 }
 
 test "the latest signing's flourishes appear in turn, and the earlier ones stay whole" {

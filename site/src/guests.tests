@@ -7,7 +7,6 @@ import ./inspector { attributes_in }
 import ./keepsake { Keepsake }
 import ./ranks { Rank }
 import ./samples { Sample }
-import ./signature { Flourish }
 
 with test_tabs
 
@@ -128,8 +127,7 @@ test "a guest who can't be saved stays on the pad, and the page says so" {
 }
 
 test "a saved guest has to pass the rules, and one who can't be read doesn't spoil the rest" {
-  dots = hands.through([(100.0, 330.0), (900.0, 330.0)]).dots
-  strike = Flourish { rank: :clerk, figure: :swash, root: :apart, loose: :neither, dots }
+  strike = hands.line_at(330.0)
   tab = open_desk()
   struck = json.encode(Keepsake { strokes: Sample.amelia.strokes(), flourishes: [strike] })
   shelve(tab, [each(`{"strokes": 7}`, `{}`), struck])

@@ -1,10 +1,11 @@
 // Handwriting for the tests, in several shapes and sizes.
+import gzip
 import ./dots { Dot }
 import ./pen
 import ./ranks { Rank }
 import ./samples { Sample }
 import ./scribe
-import ./signature { Flourish, Signature, Stroke }
+import ./signature { Flourish, Loose, Root, Signature, Stroke }
 import ./vector { Vector, at }
 
 pub fn signature_of(strokes: [Stroke], breadth: Int = 14, degrees: Int = 35) -> Signature {
@@ -78,11 +79,29 @@ pub fn li() -> List<Stroke> {
 }
 
 pub fn signed_as(strokes: [Stroke], rank: Rank, seed: Int = 0) -> Signature {
-  var signature = signature_of(strokes)
+  signed_up_to(signature_of(strokes), rank, seed: seed)
+}
+
+// Signs an unsigned name rank by rank. The clerk gets `seed`, the notary the next number, and so
+// on.
+pub fn signed_up_to(take signature: Signature, rank: Rank, seed: Int = 0) -> Signature {
   for step in 0..Int(rank) { _ = scribe.sign(edit signature, seed + step) }
   expect signature.rank() == rank
   signature
 }
+
+// A bare flourish along these dots, which no scribe chose.
+pub fn swash(
+  dots: [Dot],
+  rank: Rank = :clerk,
+  root: Root = :apart,
+  loose: Loose = :neither,
+) -> Flourish {
+  Flourish { rank, figure: :swash, root, loose, dots }
+}
+
+// A level swash across the whole of Amelia, whose small letters reach from 296 down to 360.
+pub fn line_at(y: F64) -> Flourish { swash(through([(100.0, y), (900.0, y)]).dots) }
 
 // An alderman whose flourishes are each one straight move. The notary's crosses the clerk's, and is
 // thin with the usual nib, but thick at 45°.
@@ -93,10 +112,13 @@ pub fn hemmed_in() -> Signature {
     (Rank.notary, at(800.0, 499.0), at(900.0, 481.0)),
     (Rank.alderman, at(100.0, 550.0), at(900.0, 550.0)),
   ] {
-    dots: List<Dot> = [from.to_dot(), to.to_dot()]
-    swash = Flourish { rank, figure: :swash, root: :apart, loose: :neither, dots }
-    expect signature.add(swash) is none
+    expect signature.add(swash([from.to_dot(), to.to_dot()], rank: rank)) is none
   }
 
   signature
 }
+
+// The page saved this before it cut any notches in a body. Don't make it again.
+const old_emperor: [u8] = embed "golden/emperor_amelia.json.gz"
+
+pub fn old_save() -> Text { gzip.decompress(old_emperor).utf8_lossy() }

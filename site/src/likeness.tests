@@ -5,7 +5,6 @@ import ./inspector { attributes_in, ink_on }
 import ./picture
 import ./samples { Sample }
 import ./signature { Stroke }
-import ./scribe
 import ./vector { at }
 
 fn piece_of(signature: Signature, stock: Stock) -> Piece {
@@ -73,8 +72,7 @@ test "the small letters are measured in the longest line, even if another is bus
 test "on any stationery the ink is centered, out of the margins, and as large as it may be" {
   set_time_limit(120s)
   number = each(0..9)
-  var signature = crowd.member(each(Script.all), 9 * number)
-  for seed in 0..number { _ = scribe.sign(edit signature, seed) }
+  signature = hands.signed_up_to(crowd.member(each(Script.all), 9 * number), Rank.all[number])
   guest = of(signature) else panic("it isn't blank")
   for (stock, low, high) in [
     (Stock.card, at(5.0, 5.0), at(85.0, 45.0)),

@@ -1,3 +1,4 @@
+import ./hands
 import ./inspector
 import ./ranks { Rank }
 import ./signature { Root }
@@ -23,7 +24,7 @@ test "going back up over a downstroke winds the same way, and so leaves no hole"
 
 test "a flourish is finer than the handwriting, lifts off to a point, and grows bolder with rank" {
   down = List.filled_by(101, i => Dot { x: 0, y: min(i, 100) * 100 })
-  humble = Flourish { rank: :clerk, figure: :swash, root: :letter, loose: :neither, dots: down }
+  humble = hands.swash(down, root: :letter)
   corners = of_flourish(humble, slanted, 101).words().list()
   expect [corners[0], corners[50], corners[100]] == ["M4.0,-3.0", "2.9,497.8", "0.6,999.6"]
   expect of_flourish(Flourish { ..humble, rank: :emperor }, slanted, 101).words().list()[50]
@@ -42,7 +43,7 @@ test "a flourish's shapes follow its dots in turn, and reach no further than the
     y: Int(places[i / 15].1) * i,
   })
 
-  flourish = Flourish { rank, figure: :swash, root, loose: :neither, dots }
+  flourish = hands.swash(dots, rank: rank, root: root)
   corner = vector.at(F64(nib.across), -F64(nib.up)) / 10.0
   var first = 0
   for shape in inspector.shapes_in(of_flourish(flourish, nib, dots.size)) {

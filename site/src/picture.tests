@@ -1,7 +1,7 @@
 import ./alphabet { Hand }
 import ./dots { Dot }
+import ./hands
 import ./inspector { attributes_in, shapes_in }
-import ./signature { Flourish }
 import ./stationery { Cut }
 
 test "the boldest flourish, as close under the letters as it may go, is drawn just clear of them" (
@@ -12,8 +12,7 @@ test "the boldest flourish, as close under the letters as it may go, is drawn ju
   letters = copy signature.bodies[0]
   for y in letters.baseline..letters.baseline + 300 {
     dots = List.filled_by(71, i => Dot { x: 100 * i, y: y + letters.slope * i / 10 })
-    flourish = Flourish { rank: :emperor, figure: :swash, root: :letter, loose: :neither, dots }
-    if signature.add(flourish) is none { break }
+    if signature.add(hands.swash(dots, rank: :emperor, root: :letter)) is none { break }
   }
 
   file = svg(signature, :emperor, :black)

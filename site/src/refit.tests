@@ -1,4 +1,3 @@
-import gzip
 import json
 import ./crowd { Script }
 import ./hands
@@ -48,9 +47,7 @@ test "of two lines that come to cross thickly, only the thinner is bent, and onl
   (upright, rising) = ([(500.0, 450.0), (500.0, 600.0)], [(200.0, 574.0), (800.0, 468.0)])
   is_rising_first = each(false, true)
   for places in if is_rising_first { [rising, upright] } else { [upright, rising] } {
-    dots = hands.through(places).dots
-    swash = Flourish { rank: :clerk, figure: :swash, root: :apart, loose: :neither, dots }
-    expect before.add(swash) is none
+    expect before.add(hands.swash(hands.through(places).dots)) is none
   }
 
   after = redrawn(before, Cut { slant: :steep })
@@ -87,9 +84,7 @@ test "a spiral that Poster would take into the letters moves out, and its end st
 
 // The crowd's name of this number, signed up to a rank.
 fn member(script: Script, number: Size, rank: Rank) -> Signature {
-  var signature = crowd.member(script, number)
-  for step in 1..=Int(rank) { _ = scribe.sign(edit signature, 100 * number + step) }
-  signature
+  hands.signed_up_to(crowd.member(script, number), rank, seed: 100 * number + 1)
 }
 
 test "a nib is refused if it would part a signing from the only end that it extends" {
@@ -141,11 +136,9 @@ test "bends don't pile up, however often the nib goes to and fro" {
   expect rounds[2] == rounds[1]
 }
 
-const old_save: [u8] = embed "golden/emperor_amelia.json.gz"
-
 test "an emperor that an earlier version saved can be drawn with any nib" {
   set_time_limit(120s)
-  emperor = json.decode<Keepsake>(gzip.decompress(old_save).utf8_lossy()).signature()
+  emperor = json.decode<Keepsake>(hands.old_save()).signature()
   for cut in cuts { _ = redrawn(emperor, cut) }
 }
 
@@ -165,7 +158,7 @@ test "whatever lines were saved, another nib keeps to the rules or is refused" (
       places.map(((x, y)) => at(x, y).to_dot())
     }
 
-    _ = before.add(Flourish { rank: :clerk, figure: :swash, root: :letter, loose: :last, dots })
+    _ = before.add(hands.swash(dots, root: :letter, loose: :last))
   }
 
   after = with_nib(before, to.nib()) catch _ {
