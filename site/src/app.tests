@@ -1,5 +1,5 @@
 import test_tabs { BrowserTab, css, wait }
-import ./helpers { open_desk, point, shapes, sign, write }
+import ./helpers { ink_in, open_desk, open_with, point, shapes, sign, write }
 
 with test_tabs
 
@@ -136,9 +136,9 @@ test "a reload keeps the signature, the nib and the ink, and the signings can st
   for control in ["Poster", "Henry", "All black"] { tab.click(control) }
   sign(tab, times: 3)
   tab.click("Undo")
-  drawn = shapes(tab, ".camera .flourish") + shapes(tab, ".camera .stroke")
+  drawn = ink_in(tab, ".camera")
   tab.reload()
-  expect shapes(tab, ".camera .flourish") + shapes(tab, ".camera .stroke") == drawn
+  expect ink_in(tab, ".camera") == drawn
   expect tab.attribute("All black", "aria-pressed") == "true"
   for title in ["Clerk", "As written"] {
     tab.click("Undo")
@@ -149,9 +149,7 @@ test "a reload keeps the signature, the nib and the ink, and the signings can st
 }
 
 test "saved text that can't be read leaves a blank page that still works" {
-  tab = open_desk()
-  tab.store(:local, "signature", `{"strokes": [{"dots": [{"x": 1e30}]}]}`)
-  tab.reload()
+  tab = open_with(`{"strokes": [{"dots": [{"x": 1e30}]}]}`)
   expect tab.texts(css(".standing h2")) == ["A blank page"]
   tab.click("Amelia")
   sign(tab)
@@ -187,10 +185,10 @@ test "two tabs each keep their own signature, and a reload has the whole of the 
   second.click("Henry")
   for tab in [first, second, first] { sign(tab) }
   expect first.texts(css(".standing h2")) + second.texts(css(".standing h2")) == ["Notary", "Clerk"]
-  drawn = shapes(first, ".camera .flourish") + shapes(first, ".camera .stroke")
+  drawn = ink_in(first, ".camera")
   expect shapes(second, ".camera .stroke") != shapes(first, ".camera .stroke")
   second.reload()
-  expect shapes(second, ".camera .flourish") + shapes(second, ".camera .stroke") == drawn
+  expect ink_in(second, ".camera") == drawn
 }
 
 test "choosing an ink in an empty tab doesn't erase the name that another tab saved" {
@@ -222,7 +220,7 @@ test "the saved signature outlasts whatever is done in a tab that never has a na
   (first, second) = (open_desk(), open_desk())
   first.click("Amelia")
   sign(first)
-  drawn = shapes(first, ".camera .flourish") + shapes(first, ".camera .stroke")
+  drawn = ink_in(first, ".camera")
   for earlier in Fiddle.all {
     for later in Fiddle.all {
       for fiddle in [earlier, later] { fiddle_with(second, fiddle) }
@@ -230,7 +228,7 @@ test "the saved signature outlasts whatever is done in a tab that never has a na
   }
 
   first.reload()
-  expect shapes(first, ".camera .flourish") + shapes(first, ".camera .stroke") == drawn
+  expect ink_in(first, ".camera") == drawn
 }
 
 test "a change of ink in a tab that has an older name keeps the newer one" {

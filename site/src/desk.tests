@@ -1,20 +1,13 @@
 import json
-import test_tabs { BrowserTab, css, open_blank_tab, wait }
+import test_tabs { css, wait }
 import ./alphabet
 import ./hands { line_at }
-import ./helpers { shapes }
+import ./helpers { open_with, saved_name, shapes }
 import ./inspector
 import ./outline
 import ./signature { Flourish }
 
 with test_tabs
-
-fn open_with(saved: Str) -> BrowserTab {
-  tab = open_blank_tab()
-  tab.store(:local, "signature", saved)
-  tab.visit("/")
-  tab
-}
 
 fn amelia_with(flourishes: [Flourish]) -> Text {
   json.encode(Keepsake { strokes: Sample.amelia.strokes(), flourishes })
@@ -67,7 +60,6 @@ test "an emperor that an earlier version saved comes back with every stroke and 
 
 test "a lone O becomes a clerk, and the page says that it found no free end while that's so" {
   tab = open_with(json.encode(Keepsake { strokes: alphabet.plain.print("O").strokes }))
-  tab.set_frame_rate(4)
   said: List<Text> = ["Added an underline, but found no free end."]
   tab.click("Sign as a Clerk")
   expect tab.texts(css(".standing h2")) == ["Clerk"] and tab.texts(css(".added")) == said
@@ -92,10 +84,9 @@ test "a printed Anna in All black never grows a tail, however often her flourish
   }
 
   tab = open_with(json.encode(Keepsake { strokes, inkwell: :black }))
-  tab.set_frame_rate(4)
   for press in 0..=10 {
     tab.click(if press == 0 { "Sign as a Clerk" } else { "Try other flourishes" })
-    signed = json.decode<Keepsake>(tab.stored(:local, "signature") else "").signature()
+    signed = saved_name(tab)
     expect not inspector.extensions(hands.signature_of(strokes), signed).is_empty()
     expect inspector.tails(signed, alphabet.plain.size) == 0
   }

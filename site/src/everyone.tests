@@ -1,9 +1,12 @@
 import random
 import sim { always }
-import test_tabs { BrowserTab, becomes_true, css, role, wait }
+import test_tabs { BrowserTab, css, role, wait }
 import ./alphabet
 import ./hands
-import ./helpers { captions, ink_in, invite, open_desk, pieces, press, reload, shapes, shelve }
+import ./helpers {
+  begin_signing_everyone, captions, ink_in, invite, open_desk, open_with, pieces, press, reload,
+  shelve, sign_everyone,
+}
 import ./inspector
 import ./samples { Sample }
 
@@ -17,11 +20,6 @@ fn files(tab: BrowserTab, count: Size) -> List<Text> {
   List.filled_by(count, i => tab.stored_file("guest/{i.zero_pad(3)}")?.text() else "")
 }
 
-fn begin(tab: BrowserTab, rank: Rank) {
-  tab.type("up to", rank.title)
-  tab.click("Sign everyone")
-}
-
 fn report(tab: BrowserTab) -> Text { tab.texts(css(".progress p")).join("") }
 
 test "everyone below a knight becomes one and keeps what it had, and a second time changes nothing" {
@@ -30,8 +28,7 @@ test "everyone below a knight becomes one and keeps what it had, and a second ti
   expect tab.is_disabled("Sign everyone")
   before = [saved(:amelia, :plain), saved(:henry, :notary), saved(:lady_jane, :emperor)]
   shelve(tab, before)
-  begin(tab, :knight)
-  wait(1s)
+  sign_everyone(tab, :knight)
   expect captions(tab) == ["1. Knight", "2. Knight", "3. Emperor"]
   expect report(tab) == "Signed 2 of 2 guests up to Knight."
   after = files(tab, 3)
@@ -54,18 +51,11 @@ fn remarks(tab: BrowserTab, number: Int) -> List<Text> {
 
 test "the list says that a lone O's clerk found no free end, and says nothing of Amelia's" {
   set_time_limit(120s)
-  tab = open_desk()
-  tab.store(
-    :local,
-    "signature",
-    guest.text_of(hands.signature_of(alphabet.plain.print("O").strokes)),
-  )
-  reload(tab)
+  tab = open_with(guest.text_of(hands.signature_of(alphabet.plain.print("O").strokes)))
   press(tab, "Add to guest list")
   _ = invite(tab, "Amelia")
   expect tab.count(css(".remark")) == 0
-  begin(tab, :knight)
-  wait(1s)
+  sign_everyone(tab, :knight)
   for _ in 0..2 {
     expect captions(tab) == ["1. Knight", "2. Knight"]
     expect remarks(tab, 1) == ["The Clerk's signing found no free end."]
@@ -94,7 +84,7 @@ test "it shows how far it has got, and Stop keeps those who are done" {
   set_time_limit(120s)
   tab = open_desk()
   shelve(tab, List.filled(6, saved(:henry, :plain)))
-  begin(tab, :notary)
+  begin_signing_everyone(tab, :notary)
   while report(tab) != "Signed 2 of 6 guests up to Notary so far." { wait(2ms) }
   expect tab.count(role(:progressbar)) == 1
   press(tab, "Stop")
@@ -109,8 +99,7 @@ test "it stops and says so if a guest can't be saved" {
   before = [saved(:henry, :plain), saved(:amelia, :plain)]
   shelve(tab, before)
   tab.set_storage_full(true)
-  begin(tab, :clerk)
-  wait(1s)
+  sign_everyone(tab, :clerk)
   expect report(tab).contains("couldn't be saved") and files(tab, 2) == before
 }
 
@@ -122,7 +111,7 @@ test "a guest that another tab removes or replaces while it's being signed isn't
   for button in ["Open guest 2", "Poster", "Sign as a Clerk"] { press(second, button) }
   wait(3s)
   poster = ink_in(second, ".camera")
-  begin(first, :clerk)
+  begin_signing_everyone(first, :clerk)
   wait(Duration.from_ms(each(0, 5)))
   second.click("Remove guest 1")
   wait(10ms)
@@ -138,8 +127,8 @@ test "when two tabs sign everyone at once, no signing that was saved is replaced
   (first, second) = (open_desk(), open_desk())
   shelve(first, [saved(:henry, :plain), saved(:amelia, :plain)])
   reload(second)
-  begin(first, :clerk)
-  begin(second, :notary)
+  begin_signing_everyone(first, :clerk)
+  begin_signing_everyone(second, :notary)
   var seen = files(first, 2)
   for _ in 0..20 {
     wait(4ms)
@@ -169,7 +158,7 @@ test "guests who are removed before they're signed aren't counted, and taking on
   set_time_limit(120s)
   tab = open_desk()
   shelve(tab, List.filled(6, guest.text_of(hands.signature_of(hands.li()))))
-  begin(tab, :emperor)
+  begin_signing_everyone(tab, :emperor)
   for button in ["Remove guest 6", "Remove guest 5"] { tab.click(button) }
   wait_for(tab, "Signed 2 of 4 guests up to Emperor so far.")
   wait(1s)
@@ -182,10 +171,7 @@ test "the line that nobody is below a clerk goes when somebody is, whichever tab
   set_time_limit(120s)
   (first, second) = (open_desk(), open_desk())
   _ = invite(first, "Amelia")
-  for _ in 0..2 {
-    begin(first, :clerk)
-    wait(1s)
-  }
+  for _ in 0..2 { sign_everyone(first, :clerk) }
 
   adder = if each(false, true) { second } else { first }
   _ = invite(adder, "Lady Jane", signings: 1)
@@ -250,7 +236,7 @@ test "any last line goes when a guest below its rank comes, and stays through ot
   set_time_limit(120s)
   (first, second) = two_tabs()
   is_stopped = each(false, true)
-  begin(first, :clerk)
+  begin_signing_everyone(first, :clerk)
   if is_stopped { first.click("Stop") }
   wait(1s)
   line = if is_stopped { "Stopped after signing 0 of 2" } else { "Signed 2 of 2" }
@@ -280,7 +266,7 @@ test "after Stop, a guest who's removed unsigned is left out, and one who was si
   set_time_limit(120s)
   (first, second) = two_tabs()
   _ = invite(second, "Henry")
-  begin(first, :clerk)
+  begin_signing_everyone(first, :clerk)
   wait_for(first, "Signed 1 of 3 guests up to Clerk so far.")
   press(first, "Stop")
   for button in ["Remove guest 2", "Remove guest 3"] { press(second, button) }
@@ -293,7 +279,7 @@ test "a guest who's taken back before the end is signed too" {
   set_time_limit(120s)
   (first, _) = two_tabs()
   _ = invite(first, "Henry")
-  begin(first, :clerk)
+  begin_signing_everyone(first, :clerk)
   first.click("Remove guest 3")
   wait_for(first, "Signed 1 of 2 guests up to Clerk so far.")
   press(first, "Take back the removal")

@@ -1,4 +1,8 @@
-import test_tabs { BrowserTab, css, open_tab, role, wait }
+import json
+import test_tabs { BrowserTab, css, open_blank_tab, open_tab, role, wait }
+import ./keepsake { Keepsake }
+import ./ranks { Rank }
+import ./signature { Signature }
 
 // Moves the pointer to a place that's given in the pad's own points.
 pub fn point(tab: BrowserTab, x: F64, y: F64) { tab.point_at(role(:img, "Writing pad"), x, y) }
@@ -36,6 +40,20 @@ pub fn open_desk() -> BrowserTab {
   tab
 }
 
+// Opens the page in a browser that has saved this text for the pad.
+pub fn open_with(saved: Str) -> BrowserTab {
+  tab = open_blank_tab()
+  tab.store(:local, "signature", saved)
+  tab.visit("/")
+  tab.set_frame_rate(4)
+  tab
+}
+
+// The name that the pad has saved.
+pub fn saved_name(tab: BrowserTab) -> Signature {
+  json.decode<Keepsake>(tab.stored(:local, "signature") else "").signature()
+}
+
 // Borrows a sample name, signs it, and adds it to the guest list. Returns the shapes that it had.
 pub fn invite(tab: BrowserTab, name: Str, signings: Int = 0) -> List<Text> {
   tab.click(name)
@@ -70,5 +88,16 @@ pub fn reload(tab: BrowserTab) {
 // Presses a button, and waits for the guest list to be saved and read back.
 pub fn press(tab: BrowserTab, button: Str) {
   tab.click(button)
+  wait(1s)
+}
+
+// Presses Sign everyone, and doesn't wait.
+pub fn begin_signing_everyone(tab: BrowserTab, rank: Rank) {
+  tab.type("up to", rank.title)
+  tab.click("Sign everyone")
+}
+
+pub fn sign_everyone(tab: BrowserTab, rank: Rank) {
+  begin_signing_everyone(tab, rank)
   wait(1s)
 }

@@ -1,10 +1,8 @@
-import json
-import test_tabs { BrowserTab, css, wait }
+import test_tabs { css, wait }
 import ./guest
 import ./hands
-import ./helpers { ink_in, open_desk, pieces, press, reload, shapes, sign }
+import ./helpers { ink_in, open_desk, open_with, pieces, press, reload, saved_name, shapes, sign }
 import ./inspector { attributes_in }
-import ./keepsake { Keepsake }
 import ./outline
 import ./ranks { Rank }
 import ./samples { Sample }
@@ -51,7 +49,7 @@ test "a download has the ink that the sheet shows at that rank, in the chosen co
 
   svg = file.text().replace("'", "\"")
   paths = attributes_in(svg, "d")
-  expect paths == shapes(tab, ".as-{rank} .flourish") + shapes(tab, ".as-{rank} .stroke")
+  expect paths == ink_in(tab, ".as-{rank}")
   expect svg.starts_with("<svg xmlns=\"http://www.w3.org/2000/svg\"")
   expect attributes_in(svg, "fill") == ["#a87b1c", "#1b2f6b"]
 }
@@ -84,11 +82,6 @@ test "the ink is remembered, even if nothing is written with it" {
   expect tab.attribute("Walnut and green", "aria-pressed") == "true"
 }
 
-// The name that the pad has saved.
-fn kept(tab: BrowserTab) -> Signature {
-  json.decode<Keepsake>(tab.stored(:local, "signature") else "").signature()
-}
-
 // The shapes that a name's own paths have in this cut of nib.
 fn drawn_with(cut: Cut, name: Signature, rank: Rank) -> List<Text> {
   name.flourishes_at(rank).map(it => outline.of_flourish(it, cut.nib(), it.dots.size))
@@ -101,7 +94,7 @@ test "Fine redraws a knight along the same paths, on the pad, the sheet and in a
   tab.click("Amelia")
   sign(tab, times: 4)
   expect not tab.has_text(css(".tools"), "fixed")
-  (knight, fine) = (kept(tab), Cut { breadth: :fine })
+  (knight, fine) = (saved_name(tab), Cut { breadth: :fine })
   for control in ["Fine", "Download"] { tab.click(control) }
   expect tab.texts(css(".standing h2")) == ["Knight"] and tab.count(css(".toast")) == 0
   expect tab.texts(css(chosen))[..2] == ["Fine", "35°"]
@@ -132,7 +125,7 @@ test "the nib that's chosen doesn't interrupt a signing, and another shows it wh
   tab = open_desk()
   for control in ["Amelia", "Sign as a Clerk"] { tab.click(control) }
   wait(800ms)
-  clerk = kept(tab)
+  clerk = saved_name(tab)
   tab.click("Broad")
   expect tab.count(css(".quill")) == 1
   tab.click("Fine")
@@ -146,7 +139,7 @@ test "an emperor who's changed to Fine is the same after a reload, with nothing 
   sign(tab, times: 8)
   tab.click("Fine")
   fine = ink_in(tab, ".camera")
-  expect fine == drawn_with(Cut { breadth: :fine }, kept(tab), :emperor)
+  expect fine == drawn_with(Cut { breadth: :fine }, saved_name(tab), :emperor)
   reload(tab)
   expect ink_in(tab, ".camera") == fine and tab.count(css(".toast")) == 0
   expect tab.texts(css(".standing h2")) == ["Emperor"]
@@ -157,12 +150,12 @@ test "a clerk who's changed to 25° keeps her flourishes, and is signed on at 25
   tab = open_desk()
   tab.click("Lady Jane")
   sign(tab)
-  (clerk, flat) = (kept(tab), Cut { slant: :flat })
+  (clerk, flat) = (saved_name(tab), Cut { slant: :flat })
   tab.click("25°")
   expect tab.texts(css(".standing h2")) == ["Clerk"]
   expect ink_in(tab, ".camera") == drawn_with(flat, clerk, :clerk)
   sign(tab)
-  notary = kept(tab)
+  notary = saved_name(tab)
   expect tab.texts(css(".standing h2")) == ["Notary"]
   expect ink_in(tab, ".camera") == drawn_with(flat, notary, :notary)
   expect notary.flourishes_at(:clerk) == clerk.flourishes
@@ -170,16 +163,14 @@ test "a clerk who's changed to 25° keeps her flourishes, and is signed on at 25
 
 test "the page says when it bends a flourish, and shows the same after a reload and in the list" {
   set_time_limit(120s)
-  tab = open_desk()
   emperor = hands.signed_as(Sample.henry.strokes(), :emperor)
-  tab.store(:local, "signature", guest.text_of(emperor))
-  reload(tab)
+  tab = open_with(guest.text_of(emperor))
   for control in ["C6", "25°"] { tab.click(control) }
   expect tab.has_text(css(".toast"), "Bent 1 flourish a little, to keep to the rules")
-  expect kept(tab).flourishes.count(it => not emperor.flourishes.has(it)) == 1
+  expect saved_name(tab).flourishes.count(it => not emperor.flourishes.has(it)) == 1
   flat = ink_in(tab, ".camera")
   tab.click("Undo")
-  expect kept(tab) == emperor
+  expect saved_name(tab) == emperor
   tab.click("Redo")
   reload(tab)
   expect ink_in(tab, ".camera") == flat and tab.count(css(".toast")) == 0
@@ -188,9 +179,7 @@ test "the page says when it bends a flourish, and shows the same after a reload 
 }
 
 test "a nib that can't draw a flourish changes nothing, and the page says which" {
-  tab = open_desk()
-  tab.store(:local, "signature", guest.text_of(hands.hemmed_in()))
-  reload(tab)
+  tab = open_with(guest.text_of(hands.hemmed_in()))
   for control in ["Fine", "Undo"] { tab.click(control) }
   broad = ink_in(tab, ".camera")
   tab.click("45°")
@@ -199,7 +188,7 @@ test "a nib that can't draw a flourish changes nothing, and the page says which"
     "The nib is unchanged, since Broad at 45° can't draw the Notary's swash without crossing thick with thick.",
   )
   expect ink_in(tab, ".camera") == broad and tab.texts(css(chosen))[..2] == ["Broad", "35°"]
-  expect kept(tab) == hands.hemmed_in() and not tab.is_disabled("Redo")
+  expect saved_name(tab) == hands.hemmed_in() and not tab.is_disabled("Redo")
 }
 
 test "every tooltip is on a button, where the keyboard can reach it" {
