@@ -3,19 +3,20 @@
 import assert from "node:assert/strict";
 import { openTab, quit } from "./support/chromium.mjs";
 import { pagesIn } from "./support/pdf.mjs";
+import { act } from "./support/writing.mjs";
 
-const { send, ask, load, until, click, showsGuests } = await openTab();
+const tab = await openTab();
+const { send, ask, load, until, click, showsGuests } = tab;
 
 // The milliseconds that the page's thread works for at each move of the pen. Others' use of the
 // machine doesn't count.
 async function costOfWriting() {
   const worked = async () => (await send("Performance.getMetrics")).metrics.find((it) => it.name === "TaskDuration").value;
-  const mouse = (type, x, y) => send("Input.dispatchMouseEvent", { type, x, y, button: "left", buttons: 1 });
   await click("Henry");
   const before = await worked();
-  await mouse("mousePressed", 200, 200);
-  for (let i = 0; i < 100; i++) await mouse("mouseMoved", 200 + 5 * i, 200 + 40 * Math.sin(i / 3));
-  await mouse("mouseReleased", 700, 200);
+  await act(tab, "mouse", "down", { x: 200, y: 200 });
+  for (let i = 0; i < 100; i++) await act(tab, "mouse", "move", { x: 200 + 5 * i, y: 200 + 40 * Math.sin(i / 3) });
+  await act(tab, "mouse", "up", { x: 700, y: 200 });
   assert.equal(await ask(() => document.querySelectorAll(".camera .stroke").length), 4);
   return (await worked() - before) * 1000 / 100;
 }

@@ -3,13 +3,13 @@
 import assert from "node:assert/strict";
 import { setTimeout as sleep } from "node:timers/promises";
 import { openTab, quit } from "./support/chromium.mjs";
+import { act, padOf, placeOn } from "./support/writing.mjs";
 
-const { send, ask, load } = await openTab();
+const tab = await openTab();
+const { ask, load } = tab;
+const [finger, stylus] = ["touch", "pen"];
 
-const onPad = ([x, y]) => ask((x, y) => {
-  const box = document.querySelector(".pad > svg").getBoundingClientRect();
-  return { x: box.x + (x * box.width) / 1000, y: box.y + (y * box.width) / 1000 };
-}, x, y);
+const onPad = async (place) => placeOn(await padOf(tab), place);
 
 const onButton = (label) => ask((label) => {
   const button = [...document.querySelectorAll("button")].find((it) => it.textContent.includes(label));
@@ -17,32 +17,16 @@ const onButton = (label) => ask((label) => {
   return { x: box.x + box.width / 2, y: box.y + box.height / 2 };
 }, label);
 
-const touch = (type, ...touchPoints) => send("Input.dispatchTouchEvent", { type, touchPoints });
-const finger = {
-  down: (place) => touch("touchStart", place),
-  move: (place) => touch("touchMove", place),
-  up: () => touch("touchEnd"),
-};
-
-const pen = (type, place, buttons) => send("Input.dispatchMouseEvent", {
-  type, ...place, buttons, button: "left", clickCount: 1, pointerType: "pen",
-});
-const stylus = {
-  down: (place) => pen("mousePressed", place, 1),
-  move: (place) => pen("mouseMoved", place, 1),
-  up: (place) => pen("mouseReleased", place, 0),
-};
-
 async function write(pointer, ...places) {
-  await pointer.down(await onPad(places[0]));
-  for (const place of places.slice(1)) await pointer.move(await onPad(place));
-  await pointer.up(await onPad(places.at(-1)));
+  await act(tab, pointer, "down", await onPad(places[0]));
+  for (const place of places.slice(1)) await act(tab, pointer, "move", await onPad(place));
+  await act(tab, pointer, "up", await onPad(places.at(-1)));
 }
 
 async function press(pointer, label) {
   const place = await onButton(label);
-  await pointer.down(place);
-  await pointer.up(place);
+  await act(tab, pointer, "down", place);
+  await act(tab, pointer, "up", place);
 }
 
 // `strokes` has the middle of each stroke from left to right. A tap's click may come a little late.
@@ -69,9 +53,9 @@ try {
   await load();
 
   // A stylus takes over from a resting finger, and one Undo leaves the pad blank.
-  await finger.down(await onPad([700, 500]));
+  await act(tab, finger, "down", await onPad([700, 500]));
   await write(stylus, [300, 200], [300, 350], [400, 350]);
-  await finger.up();
+  await act(tab, finger, "up");
   await expectPage([350], { ignoresFingers: true, rank: written });
   await press(stylus, "Undo");
   await expectPage([], { ignoresFingers: true, rank: blank });

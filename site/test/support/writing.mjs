@@ -24,9 +24,12 @@ export function act({ send }, pointer, step, place, { timestamp, clickCount = 1 
 
 export const padOf = ({ ask }) => ask(() => document.querySelector(".pad > svg").getBoundingClientRect().toJSON());
 
+// Where a place that's given in the pad's own points is in the window.
+export const placeOn = (pad, [x, y]) => ({ x: pad.x + (x * pad.width) / 1000, y: pad.y + (y * pad.width) / 1000 });
+
 // It takes 0.6 seconds.
 export async function writeS(tab, pad, pointer) {
-  const places = theS.map(([x, y]) => ({ x: pad.x + (x * pad.width) / 1000, y: pad.y + (y * pad.width) / 1000 }));
+  const places = theS.map((place) => placeOn(pad, place));
   const start = performance.now();
   const sent = [act(tab, pointer, "down", places[0])];
   for (let i = 1; i < places.length; i++) {
