@@ -1,3 +1,4 @@
+import sim { always }
 import test_tabs { BrowserTab, css, wait }
 import ./helpers { ink_in, open_desk, open_with, point, shapes, sign, write }
 
@@ -54,6 +55,18 @@ test "the pen is seen drawing, and a second press doesn't have to wait for it" {
   expect whole.size > half_drawn.size
   wait(3s)
   expect tab.count(css(".pad .quill")) == 0 and shapes(tab, ".camera .flourish")[0] == whole
+}
+
+test "a browser that prefers reduced motion shows a signing whole at once, with no pen" {
+  tab = open_desk()
+  tab.set_reduced_motion(true)
+  for button in ["Amelia", "Sign as a Clerk"] { tab.click(button) }
+  whole = shapes(tab, ".as-clerk .flourish")
+  expect whole.size == 1 and tab.is_visible("Added an underline.")
+  always(
+    () => shapes(tab, ".camera .flourish") == whole and tab.count(css(".quill")) == 0,
+    () => wait(3s),
+  )
 }
 
 test "a name written by hand can be signed, and then can't be written on" {

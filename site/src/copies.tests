@@ -7,7 +7,7 @@ import ./guest
 import ./hands
 import ./helpers {
   captions, ink_in, invite, open_desk, open_with, pieces, press, reload, shelve, sign,
-  sign_everyone,
+  sign_everyone, write,
 }
 import ./inspector { attributes_in }
 import ./keepsake { Keepsake }
@@ -107,6 +107,24 @@ test "changes that can't be saved stay on the pad, and the guest stays as it was
 fn warns(tab: BrowserTab) -> Bool {
   expect tab.is_visible("Keep changes")
   tab.texts(css(".guest-bar p")) != ["This is a copy of guest 1."]
+}
+
+test "a guest who's unsigned, written on and kept has no warning, and the copy outlasts a removal" {
+  set_time_limit(120s)
+  tab = open_desk()
+  _ = invite(tab, "Henry", signings: 2)
+  for button in ["Open guest 1", "Undo", "Undo"] { press(tab, button) }
+  write(tab, [(800.0, 260.0), (800.0, 340.0)])
+  press(tab, "Keep changes")
+  reload(tab)
+  expect captions(tab) == ["1. As written"] and tab.count(css(".guest .stroke")) == 4
+  expect not warns(tab)
+
+  press(tab, "Remove guest 1")
+  expect tab.texts(css(".guest-bar p")) == ["This is a copy of a guest who's no longer listed."]
+  expect not tab.is_visible("Keep changes")
+  press(tab, "Take back the removal")
+  expect not warns(tab)
 }
 
 test "the warning that a guest has changed outlasts a reload, and shows in a second tab" {

@@ -285,3 +285,33 @@ test "a guest who's taken back before the end is signed too" {
   press(first, "Take back the removal")
   expect report(first) == "Signed 3 of 3 guests up to Clerk."
 }
+
+test "an unsigned guest who's added while it runs isn't signed, and no line is left" {
+  set_time_limit(120s)
+  tab = open_desk()
+  tab.click("Amelia")
+  shelve(tab, List.filled(6, saved(:henry, :plain)))
+  begin_signing_everyone(tab, :emperor)
+  expect tab.is_visible("Stop")
+  press(tab, "Add to guest list")
+  expect captions(tab) == List.filled_by(6, i => "{i + 1}. Emperor") + ["7. As written"]
+  expect report(tab) == ""
+  sign_everyone(tab, :emperor)
+  expect report(tab) == "Signed 1 of 1 guest up to Emperor."
+}
+
+test "a guest who can't be read isn't counted, and leaves no gap among the cards" {
+  set_time_limit(120s)
+  tab = open_desk()
+  shelve(tab, [saved(:amelia, :plain), `{"strokes": 7}`, saved(:henry, :plain)])
+  sign_everyone(tab, :clerk)
+  expect report(tab) == "Signed 2 of 2 guests up to Clerk."
+  [amelia, _, henry] = pieces(tab) else panic("three guests are listed")
+  press(tab, "Print the guests")
+  tab.set_printing(true)
+  expect tab.count(css(".leaf")) == 1 and tab.count(css(".printout [role=img]")) == 2
+  expect ink_in(tab, ".leaf svg:nth-child(1)") == amelia
+  expect ink_in(tab, ".leaf svg:nth-child(2)") == henry
+  [left, right] = tab.bounding_boxes(css(".printout [role=img]")) else panic("there are two")
+  expect right.x.is_near(left.x + left.width, 0.1) and right.y == left.y
+}

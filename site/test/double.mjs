@@ -16,8 +16,7 @@ const middleOf = (selector) => ask((selector) => {
 
 // Presses once at each of these times, in milliseconds. Each press carries its time, as a real one
 // does, so it doesn't matter if a busy machine sends it late.
-async function pressAt(pointer, place, times) {
-  const start = Date.now();
+async function pressAt(pointer, place, times, start = Date.now()) {
   for (const [i, time] of times.entries()) {
     await sleep(Math.max(0, start + time - Date.now()));
     const timestamp = (start + time) / 1000;
@@ -100,6 +99,19 @@ try {
     await pressAt("mouse", place, [0, gap]);
     assert.equal(await strokes(), 6);
   }
+
+  // A press of Enter has no second half, so a click that follows it counts.
+  await startAfresh();
+  await click("6 guests listed");
+  const whereOpenWas = await middleOf(open);
+  await ask((open) => document.querySelector(open).focus(), open);
+  const entered = Date.now();
+  for (const type of ["keyDown", "keyUp"]) {
+    await send("Input.dispatchKeyEvent", { type, key: "Enter", text: "\r", windowsVirtualKeyCode: 13, timestamp: entered / 1000 });
+  }
+  await until(isOpen);
+  await pressAt("mouse", whereOpenWas, [300], entered);
+  assert.equal(await strokes(), 4);
 
   // Whatever the second press lands on, and whatever makes it, it's just as if there were none.
   await click("Open guest 2");

@@ -1,5 +1,5 @@
 #!/usr/bin/env node
-// Stet's page tests have no stylus, so this writes on the built site with Chromium's own.
+// Stet's page tests have no stylus and can't drag with the right button, so this uses Chromium's own.
 import assert from "node:assert/strict";
 import { setTimeout as sleep } from "node:timers/promises";
 import { openTab, quit } from "./support/chromium.mjs";
@@ -51,6 +51,13 @@ const [blank, written] = ["A blank page", "As written"];
 
 try {
   await load();
+
+  // A drag with the right mouse button leaves no mark.
+  for (const [step, place] of [["down", [300, 200]], ["move", [400, 300]], ["up", [400, 300]]]) {
+    await act(tab, "mouse", step, await onPad(place), { button: "right" });
+    assert.equal(await ask(() => document.querySelectorAll(".pad .wet").length), 0);
+  }
+  await expectPage([], { ignoresFingers: false, rank: blank });
 
   // A stylus takes over from a resting finger, and one Undo leaves the pad blank.
   await act(tab, finger, "down", await onPad([700, 500]));

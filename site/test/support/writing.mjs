@@ -10,15 +10,16 @@ const theS = Array.from({ length: 61 }, (_, i) => {
 
 const mouseTypes = { down: "mousePressed", move: "mouseMoved", up: "mouseReleased" };
 const touchTypes = { down: "touchStart", move: "touchMove", up: "touchEnd" };
+const buttonBits = { left: 1, right: 2 };
 
 // `pointer` is "mouse", "pen" or "touch", and `step` is "down", "move" or "up".
-export function act({ send }, pointer, step, place, { timestamp, clickCount = 1 } = {}) {
+export function act({ send }, pointer, step, place, { timestamp, clickCount = 1, button = "left" } = {}) {
   if (pointer === "touch") {
     return send("Input.dispatchTouchEvent", { type: touchTypes[step], touchPoints: step === "up" ? [] : [place], timestamp });
   }
   return send("Input.dispatchMouseEvent", {
-    type: mouseTypes[step], ...place, button: "left", buttons: step === "up" ? 0 : 1, pointerType: pointer,
-    clickCount, timestamp,
+    type: mouseTypes[step], ...place, button, buttons: step === "up" ? 0 : buttonBits[button],
+    pointerType: pointer, clickCount, timestamp,
   });
 }
 
