@@ -3,7 +3,7 @@
 import math { pi }
 import ./dots { Dot, Move, move_to }
 import ./ends { is_end_of }
-import ./nib { Nib }
+import ./nib { Nib, most_bend }
 import ./signature { Flourish, Signature }
 import ./sweeps
 import ./vector { Vector, toward }
@@ -22,6 +22,10 @@ const most_give = 0.7
 
 // A line that turned this much more at one dot would show a corner.
 const most_kink = 10.0.to_radians()
+
+// A way out of the letters is looked for in steps, with this many to a point.
+const tries_per_point = 5
+const stride = 1.0 / F64(tries_per_point)
 
 // The flourishes' lines, in order, with as many dots as they had. `unsigned` is the name in the new
 // nib. A line that would get a corner is left as it was.
@@ -78,10 +82,10 @@ fn is_clear(move: Move, unsigned: Signature) -> Bool {
 // The shortest shift in any of eight directions that clears every body, with a little to spare.
 fn way_out(move: Move, unsigned: Signature) -> Vector? {
   (from, to) = (vector.of_dot(move.from), vector.of_dot(move.to))
-  for step in 1..=70 {
+  for step in 1..=most_bend * tries_per_point {
     for eighth in 0..8 {
       direction = toward(F64(eighth) * pi / 4.0)
-      shift = direction * (0.2 * F64(step))
+      shift = direction * (stride * F64(step))
       if is_clear(Move { from: (from + shift).to_dot(), to: (to + shift).to_dot() }, unsigned) {
         return shift + direction * 0.1
       }

@@ -1,7 +1,7 @@
 // Finds the stroke ends that a flourish could carry on from.
 import ./dots { Dot, Move }
+import ./nib { most_bend }
 import ./ranks { Rank }
-import ./refit { most_bend }
 import ./signature { Flourish, Root, Signature, Stroke }
 import ./sweeps { Pose }
 import ./vector { Vector, toward }
@@ -67,15 +67,27 @@ fn is_outside(end: End, signature: Signature) -> Bool {
   signature.bodies.all(body => body.is_clear_of(end.onward(least_run), signature.nib))
 }
 
-// The twin of a flourish begins within a rounding of its end, and not always at the very dot. One
-// that was moved off a letter's end, for another nib, begins further away.
 fn is_unused(end: End, signature: Signature) -> Bool {
-  signature.flourishes.filter(it => it.root != :apart).all(flourish => {
-    start = flourish.dots.first() else return true
-    was_moved =
-      flourish.root == :letter and not signature.strokes.any(it => is_end_of(it.dots, start))
-    vector.of_dot(start).distance_to(end.pose.place) > if was_moved { F64(most_bend) } else { 1.0 }
-  })
+  not signature.flourishes.any(
+    it => carries_on(it, end) or was_moved_off(it, end, signature.strokes)
+  )
+}
+
+// The twin of a flourish begins within a rounding of its end, and not always at the very dot.
+fn carries_on(flourish: Flourish, end: End) -> Bool {
+  flourish.root != :apart and begins_within(1.0, flourish, end)
+}
+
+// Another nib may have bent a flourish away from its letter's end, and that end stays taken.
+fn was_moved_off(flourish: Flourish, end: End, strokes: [Stroke]) -> Bool {
+  flourish.root == :letter
+    and begins_within(F64(most_bend), flourish, end)
+    and not strokes.any(it => is_end_of(it.dots, flourish.dots[0]))
+}
+
+fn begins_within(points: F64, flourish: Flourish, end: End) -> Bool {
+  flourish.dots.first() is some(start)
+    and vector.of_dot(start).distance_to(end.pose.place) <= points
 }
 
 pub fn has_room(end: End, strokes: [Stroke]) -> Bool {

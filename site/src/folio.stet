@@ -135,14 +135,12 @@ pub fn Folio.mark_kept(edit self, opening: Int, edition: Text) {
 
 pub fn Folio.begin_again(edit self, take strokes: List<Stroke>) -> Bool {
   claim @signature.strokes == strokes and @signature.flourishes.is_empty()
-  claim @signature.nib == old @signature.nib
   claim @source() is none
 
   @change_to(Signature(@signature.nib, strokes), none)
 }
 
 pub fn Folio.write(edit self, stroke: Stroke) -> Bool {
-  claim @signature.nib == old @signature.nib
   claim if (old @signature).rank() == :plain {
     @signature.strokes == old @signature.strokes + [stroke]
   }

@@ -3,16 +3,13 @@
 import ./bends
 import ./dots { Dot, steps_per_point }
 import ./ends
-import ./nib { Nib }
+import ./nib { Nib, most_bend }
 import ./notches
 import ./ranks { Rank }
 import ./signature { Flourish, Objection, Signature, Stroke, accepts_the_next }
 
 // A flourish that can't be drawn with the new nib, and the rule that it would break.
 pub data Clash { flourish: Flourish, objection: Objection }
-
-// No dot of a flourish is moved more points than this, which is the breadth of the usual nib.
-pub const most_bend = 14
 
 pub fn with_nib(signature: Signature, nib: Nib) -> Signature {
   claim if succeeds {
@@ -55,8 +52,10 @@ fn moved_off(rank: Rank, before: Signature, after: Signature) -> Flourish {
   }) else panic("only a start that moves can undo a join")
 }
 
-// It has the same flourishes at the same ranks, and each is along much the same path.
+// It has the same flourishes at the same ranks, and no dot is over 14 points from where it was.
 pub spec fn is_same_design(now: [Flourish], before: [Flourish]) -> Bool {
+  // A Dot counts in tenths of a point. This doesn't use `most_bend`, since it's the check on that.
+  fourteen_points = 140
   now.size == before.size
     and (every i, flourish in before {
       now[i] == Flourish { ..flourish, dots: now[i].dots }
@@ -64,7 +63,7 @@ pub spec fn is_same_design(now: [Flourish], before: [Flourish]) -> Bool {
         and (every at, was in flourish.dots {
           dx = now[i].dots[at].x - was.x
           dy = now[i].dots[at].y - was.y
-          dx * dx + dy * dy <= 140 * 140
+          dx * dx + dy * dy <= fourteen_points * fourteen_points
         })
     })
 }

@@ -93,7 +93,7 @@ test "Fine redraws a knight along the same paths, on the pad, the sheet and in a
   tab = open_desk()
   tab.click("Amelia")
   sign(tab, times: 4)
-  expect not tab.has_text(css(".tools"), "fixed")
+  expect tab.count(css(".setting button")) == tab.count(css(".setting button:enabled")) > 0
   (knight, fine) = (saved_name(tab), Cut { breadth: :fine })
   for control in ["Fine", "Download"] { tab.click(control) }
   expect tab.texts(css(".standing h2")) == ["Knight"] and tab.count(css(".toast")) == 0
