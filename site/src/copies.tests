@@ -1,9 +1,7 @@
-// Opening a guest, keeping the changes, and the warning that the guest has changed since.
 import json
 import random
 import sim { always }
 import test_tabs { BrowserTab, css, wait }
-import ./guest
 import ./hands
 import ./helpers {
   captions, ink_in, invite, open_desk, open_with, pieces, press, reload, shelve, sign,

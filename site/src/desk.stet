@@ -1,6 +1,7 @@
 // What's on the desk, and everything that can be done to it.
 import storage
 import widgets/toasts
+import ./dice
 import ./folio { Folio }
 import ./grip { Grip, Pointer }
 import ./keepsake { Keepsake, Source }
@@ -140,14 +141,12 @@ pub fn show_working(is_shown: Bool) { @shows_working = is_shown }
 
 pub fn sign() {
   finish_stroke()
-  if @can_sign { show_signing(@folio.sign(new_seed())) }
+  if @can_sign { show_signing(@folio.sign(dice.new_seed())) }
 }
 
 pub fn try_another() {
-  if @is_signed { show_signing(@folio.try_another(new_seed())) }
+  if @is_signed { show_signing(@folio.try_another(dice.new_seed())) }
 }
-
-fn new_seed() -> Int { Random.below(1_000_000_000) }
 
 fn show_signing(outcome: List<Rejection>?) {
   rejected = outcome else {

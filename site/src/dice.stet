@@ -3,6 +3,8 @@ import random { Rng }
 // The scribe's whims, which a seed repeats exactly.
 pub type Dice { rng: Rng }
 
+pub fn new_seed() -> Int { Random.below(1_000_000_000) }
+
 pub fn Dice.new(seed: Int) -> Dice { Dice { rng: random.new(seed) } }
 
 pub fn Dice.between(edit self, low: F64, high: F64) -> F64 { low + (high - low) * @rng.float() }

@@ -1,8 +1,10 @@
 // Sign everyone: each guest who's below a rank is signed up to it, and saved, one after another.
 import worker
+import ./dice
 import ./guest
 import ./guests
 import ./ranks { Rank }
+import ./reader
 import ./shelf
 
 // `short` is how many of those who are done fell short of the rank.
@@ -61,8 +63,8 @@ pub fn stop() { @is_stopping = true }
 
 // A guest who has just been saved isn't known to be below anything until it has been read again.
 fn is_below(id: Str, rank: Rank) -> Bool {
-  not guests.unread.has(id)
-    and guests.readings.get(id)?.guest is some(listed)
+  not reader.unread.has(id)
+    and reader.readings.get(id)?.guest is some(listed)
     and Int(listed.likeness.rank) < Int(rank)
 }
 
@@ -96,7 +98,7 @@ type Ending = done | fell_short | removed | stopped | failed
 fn sign_guest(id: Text, rank: Rank) -> Ending {
   loop {
     saved = copy guests.shelved.get(id) else return :removed
-    (text, seed) = (await Files.read_text(saved.file) else "", Random.below(1_000_000_000))
+    (text, seed) = (await saved.text(), dice.new_seed())
     signed = await worker.run(() => guest.signed_up_to(text, rank, seed))
       else guest.signed_up_to(text, rank, seed)
     if @is_stopping { return :stopped }

@@ -1,6 +1,7 @@
 // The guest list, with each piece as it will print.
 import icons { Icon }
 import extra/sortable { Sortable }
+import ./copies
 import ./desk
 import ./everyone
 import ./guest { Guest }
@@ -9,6 +10,8 @@ import ./ink { PieceInk }
 import ./jumps
 import ./printing
 import ./ranks { Rank }
+import ./reader
+import ./removals
 import ./stationery { Stock }
 import ./wording
 
@@ -19,11 +22,11 @@ pub view GuestBar() {
       <Icon name={icons.user_plus}/>
       "Add to guest list"
     </button>
-    if guests.opened is some(saved) {
-      <button on.click={guests.keep_changes()}><Icon name={icons.check}/>"Keep changes"</button>
+    if copies.opened is some(saved) {
+      <button on.click={copies.keep_changes()}><Icon name={icons.check}/>"Keep changes"</button>
       <p role="status">
         "This is a copy of guest {guests.number_of(saved.id) else 0}"
-        if guests.opened_has_changed {
+        if copies.opened_has_changed {
           ", who has changed since. Keep changes would replace that."
         } else {
           "."
@@ -50,13 +53,13 @@ pub view Gallery() {
     <hgroup>
       <h2 id="guests-title">"The Guest List"</h2>
       <p>
-        "Each piece is {guests.stock.width} × {guests.stock.height} mm, and is shown as it will print. Print at 100%, or actual size."
+        "Each piece is {printing.stock.width} × {printing.stock.height} mm, and is shown as it will print. Print at 100%, or actual size."
       </p>
     </hgroup>
     <div class="controls">
       <fieldset class="segmented" aria-label="Stationery">
         for stock in Stock.all {
-          <button aria-pressed={stock == guests.stock} on.click={guests.choose(stock)}>
+          <button aria-pressed={stock == printing.stock} on.click={printing.choose(stock)}>
             {stock.title}
           </button>
         }
@@ -64,14 +67,14 @@ pub view Gallery() {
       <SignEveryone/>
       <button
         class="primary"
-        disabled={not guests.is_ready or everyone.sign.running}
+        disabled={not reader.is_ready or everyone.sign.running}
         on.click={printing.print_guests()}
       >
         <Icon name={icons.printer}/>
         "Print the guests"
       </button>
-      if guests.can_take_back {
-        <button on.click={guests.take_back()}>
+      if removals.can_take_back {
+        <button on.click={removals.take_back()}>
           <Icon name={icons.undo_2}/>"Take back the removal"
         </button>
       }
@@ -80,7 +83,7 @@ pub view Gallery() {
       if everyone.sign.running and everyone.progress is some(now) {
         <progress aria-label="Guests signed" max={now.due} value={now.done}></progress>
       }
-      if guests.unread.size > 1 { <p>"Reading {guests.unread.size} more guests…"</p> }
+      if reader.unread.size > 1 { <p>"Reading {reader.unread.size} more guests…"</p> }
       <p role="status">{everyone.progress?.report(everyone.sign.running) else ""}</p>
     </div>
     if guests.is_unavailable {
@@ -112,7 +115,7 @@ view SignEveryone() {
         <Icon name={icons.square}/>"Stop"
       </button>
     } else {
-      <button disabled={not guests.is_ready} on.click={everyone.sign(@rank)}>
+      <button disabled={not reader.is_ready} on.click={everyone.sign(@rank)}>
         <Icon name={icons.pen_tool}/>"Sign everyone"
       </button>
       <label for="up-to">"up to"</label>
@@ -127,13 +130,13 @@ view SignEveryone() {
 
 view Tile(id: Text) {
   live number = guests.number_of(id) else 0
-  live reading = guests.readings.get(id)
+  live reading = reader.readings.get(id)
 
   <div class="guest" class.opened={desk.source?.guest == id}>
-    <div class="piece" style.aspect-ratio="{guests.stock.width} / {guests.stock.height}">
+    <div class="piece" style.aspect-ratio="{printing.stock.width} / {printing.stock.height}">
       if @reading is some(reading) {
         if reading.guest is some(guest) {
-          <PieceInk piece={guest.likeness.piece(guests.stock)} label="Guest {@number}"/>
+          <PieceInk piece={guest.likeness.piece(printing.stock)} label="Guest {@number}"/>
         } else {
           <p>"This guest couldn't be read, and won't be printed."</p>
         }
@@ -150,7 +153,7 @@ view Tile(id: Text) {
           disabled={@reading?.guest is none}
           on.click={
             jumps.note(event)
-            guests.open(id)
+            copies.open(id)
           }
         >
           "Open"
@@ -172,11 +175,11 @@ view Tile(id: Text) {
         <Tool
           label="Download guest {@number}"
           disabled={@reading?.guest is none}
-          on.click={guests.download(id)}
+          on.click={printing.download(id)}
         >
           <Icon name={icons.download}/>
         </Tool>
-        <Tool label="Remove guest {@number}" on.click={guests.remove(id)}>
+        <Tool label="Remove guest {@number}" on.click={removals.remove(id)}>
           <Icon name={icons.trash_2}/>
         </Tool>
       </div>
@@ -192,7 +195,7 @@ view Tool(label: Str, children: view(), ...button) {
 }
 
 view Remarks(guest: Guest) {
-  live layout = guest.likeness.layout_on(guests.stock)
+  live layout = guest.likeness.layout_on(printing.stock)
 
   if wording.demotion(guest.likeness.rank, @layout) is some(why) {
     <p class="remark" class.alarm={not @layout.is_legible}>{why}</p>

@@ -1,4 +1,5 @@
-// What can be worked out from a guest's saved text. It's slow, so it's done off the page's thread.
+// What can be worked out from a guest's saved text. It's slow, so workers do it for the list and
+// for Sign everyone. Opening a guest reads only that one, and does so on the page's thread.
 import json
 import ./ends
 import ./keepsake { Keepsake }

@@ -10,7 +10,7 @@ pub data Nib { across: Reach, up: Reach }
 // units of a Dot. The page, the downloads and the proof about the body all take it from here.
 pub const outline_width = 13
 
-// A change of nib moves no dot of a flourish by more points than this, the breadth of the usual nib.
+// A change of nib moves no dot of a flourish over this many points, the usual nib's breadth.
 pub const most_bend = 14
 
 // How far it is from the nib's middle toward its right corner, in thousandths of the way.

@@ -1,5 +1,25 @@
-// Which of the two things the browser prints: the sheet, as it usually does, or the guests.
+// Getting onto paper: the guests' stationery, a piece as a file, and what the browser prints.
+import storage
+import ./desk
+import ./guests
+import ./picture
+import ./reader
+import ./stationery { Stock }
+
+live choice = storage.slot("stationery", Stock.card)
+pub live stock = @choice.value
+
+// The browser usually prints the sheet.
 pub var is_for_guests = false
+
+pub fn choose(chosen: Stock) { @choice.set(chosen) }
+
+pub fn download(id: Str) {
+  shown = reader.readings.get(id)?.guest else return
+  number = guests.number_of(id) else return
+  svg = picture.of_piece(shown.likeness.piece(@stock), desk.inkwell)
+  Files.download(Files.from_bytes("guest-{number}-{@stock.name}.svg", "image/svg+xml", svg))
+}
 
 pub action print_guests() {
   restart if running

@@ -2,11 +2,13 @@
 import ./guests
 import ./ink { PieceInk }
 import ./pagination { cards_across, cutting_marks }
+import ./printing
+import ./reader
 import ./stationery { Stock }
 
 pub view Printout() {
-  live stock = guests.stock
-  live readable = guests.ids.filter(id => guests.readings.get(id)?.guest is not none)
+  live stock = printing.stock
+  live readable = guests.ids.filter(id => reader.readings.get(id)?.guest is not none)
 
   <div class="printout for-{@stock.name}">
     for number, ids in pagination.pages_of(@readable, @stock) key number {
@@ -18,7 +20,7 @@ pub view Printout() {
           style.--height="{@stock.height}mm"
         >
           for id in ids {
-            if guests.readings.get(id)?.guest is some(guest) {
+            if reader.readings.get(id)?.guest is some(guest) {
               <PieceInk
                 piece={guest.likeness.piece(@stock)}
                 label="Guest {guests.number_of(id) else 0}"

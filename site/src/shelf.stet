@@ -10,6 +10,9 @@ pub data Saved { id: Text, version: Text, file: File }
 
 fn saved_as(id: Str, file: File) -> Saved { Saved { id, version: Files.name(file), file } }
 
+// This is empty if the browser can't read the file, and no guest can be made of that.
+pub fn Saved.text(self) -> Text { await Files.read_text(@file) else "" }
+
 // A version begins with an edition, which stays the same for as long as the guest does.
 pub fn edition_of(version: Str) -> Str { version.cut(' ').0 }
 
@@ -17,11 +20,7 @@ pub fn new_file(text: Str) -> File { file_in(page.uuid(), text) }
 
 // A file to take this one's place, which may say just the same.
 pub fn Saved.next_file(self, text: Str) -> File {
-  if await Files.read_text(@file) == text {
-    file_in(edition_of(@version), text)
-  } else {
-    new_file(text)
-  }
+  if await @text() == text { file_in(edition_of(@version), text) } else { new_file(text) }
 }
 
 fn file_in(edition: Str, text: Str) -> File {
