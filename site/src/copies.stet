@@ -3,15 +3,13 @@ import widgets/toasts
 import ./desk
 import ./guest
 import ./guests
-import ./keepsake { Source }
 import ./shelf
 
 // The guest whose name is on the pad, unless it has been removed.
 pub live opened = guests.shelved.get(desk.source?.guest else "")
 
-// This is also true of a copy whose edition isn't known.
-pub live opened_has_changed =
-  @opened is some(saved) and desk.source?.edition != shelf.edition_of(saved.version)
+pub live is_behind =
+  @opened is some(saved) and desk.source is some(source) and source.is_behind(saved.edition)
 
 pub action open(id: Text) {
   restart if running
@@ -22,7 +20,7 @@ pub action open(id: Text) {
     return
   }
 
-  desk.open(name, Source { guest: id, edition: shelf.edition_of(saved.version) })
+  desk.open(name, id, saved.edition)
   Window.scroll_to("desk")
   Window.focus("desk")
 }
@@ -31,13 +29,13 @@ pub action keep_changes() {
   skip if running
 
   saved = copy @opened else return
-  opening = desk.folio.opening else return
-  file = await saved.next_file(guest.text_of(desk.finished_name() else return))
-  outcome = await shelf.swap(saved.id, saved.version, file)
+  source = copy desk.source else return
+  next = await saved.next(guest.text_of(desk.finished_name() else return))
+  outcome = await shelf.swap(saved.id, saved.version, next.file)
   await guests.look_at_shelf()
   match outcome {
     :saved => {
-      desk.mark_kept(opening, shelf.edition_of(Files.name(file)))
+      desk.mark_kept(source, next.edition)
       toasts.show("Kept the changes.", kind: :success)
     }
     :overtaken =>

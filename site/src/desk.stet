@@ -4,12 +4,13 @@ import widgets/toasts
 import ./dice
 import ./folio { Folio }
 import ./grip { Grip, Pointer }
-import ./keepsake { Keepsake, Source }
+import ./keepsake { Keepsake }
 import ./picture
 import ./ranks { Rank }
 import ./samples { Sample }
 import ./scribe { Rejection }
 import ./signature { Signature }
+import ./source { Source }
 import ./stationery { Cut, Inkwell }
 import ./vector { Vector }
 import ./wording
@@ -48,7 +49,9 @@ task own_up_to_losses {
 
 fn warn(text: Str) { toasts.show(text, kind: :warning, duration: 0s) }
 
-fn keep() { @kept.set(keepsake.of(@work, @inkwell, source: @source)) }
+fn as_it_is() -> Keepsake { keepsake.of(@work, @inkwell, source: @source) }
+
+fn keep() { @kept.set(as_it_is()) }
 
 // An empty desk has only its nib to keep, and that mustn't replace a name from another tab.
 fn keep_nib() {
@@ -102,22 +105,18 @@ pub fn clear_away(saved: Signature) {
   settle()
 }
 
-pub fn open(saved: Signature, source: Source) {
+pub fn open(saved: Signature, guest: Text, edition: Text) {
   change(it => {
-    it.open(saved, source)
+    it.open(saved, guest, edition)
     true
   })
 }
 
 // This is no change to the name, so it mustn't replace one that another tab has saved since.
-pub fn mark_kept(opening: Int, edition: Text) {
-  @folio.mark_kept(opening, edition)
-  here = keepsake.of(@work, @inkwell, source: @source)
-  @kept.change(it => {
-    if it == (Keepsake { ..here, inkwell: it.inkwell, edition: it.edition }) {
-      it.edition = here.edition
-    }
-  })
+pub fn mark_kept(source: Source, edition: Text) {
+  @folio.mark_kept(source, edition)
+  here = as_it_is()
+  @kept.change(it => it.catch_up_with(here))
 }
 
 pub fn change_nib(cut: Cut) {

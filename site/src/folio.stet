@@ -2,25 +2,27 @@
 // so these methods are all that can happen to it.
 import extra/undo { History }
 import ./ends { is_end_of }
-import ./keepsake { Keepsake, Source }
+import ./keepsake { Keepsake }
 import ./nib { Nib }
 import ./ranks { Rank }
 import ./refit
 import ./scribe { Rejection, has_grown }
 import ./signature { Signature, Stroke }
+import ./source { Source }
 import ./wording
 
 // Undo brings back whose name it was too, or Keep changes could give one guest another's name.
 data State { signature: Signature, opening: Int? }
 
-// Each opening of a guest has a place in `sources`, and `opening` is that of the name on the pad.
-// They're apart from the states, since keeping one state of a copy brings all of it up to date.
+// A state names its Source by `opening`, and doesn't hold it, since keeping one state of a copy
+// brings all of them up to date.
 pub type Folio {
   pub readonly signature: Signature,
-  pub readonly opening: Int?,
+  opening: Int?,
   sources: List<Source>,
   history: History<State>,
 }
+  claim every i, source in @sources { source.opening == i }
   // However a Folio was made, it has room for every step, so Undo forgets none.
   claim @history.max_steps == Size.largest()
   // No stroke is altered or lost, and once a name is signed, it gains none.
@@ -105,8 +107,9 @@ fn steps_up_to(signature: Signature) -> List<Signature> {
 }
 
 // A guest is copied as if it were written and then signed, so that its signings can be undone too.
-pub fn Folio.open(edit self, take signature: Signature, source: Source) {
-  claim @signature == signature and @source() == source
+pub fn Folio.open(edit self, take signature: Signature, guest: Text, edition: Text) {
+  claim @signature == signature
+  claim @source() is some(source) and source.guest == guest and source.edition == edition
   claim if signature.flourishes.is_empty() {
     @state() == (old self).state() or @undone() == (old self).state()
   }
@@ -114,21 +117,27 @@ pub fn Folio.open(edit self, take signature: Signature, source: Source) {
   steps = steps_up_to(signature)
 
   // If this copy begins just as the pad is, it's the same one, and Undo needs no step for that.
-  is_same_copy = @source() == source and @signature == (steps.first() else signature)
+  is_same_copy = @source() is some(source)
+    and source.guest == guest
+    and not source.is_behind(edition)
+    and @signature == (steps.first() else signature)
   opening: Int? = if is_same_copy { copy @opening } else { @sources.size }
-  if not is_same_copy { @sources.push(source) }
+  if not is_same_copy {
+    @sources.push(Source { opening: @sources.size, guest, edition })
+  }
+
   for step in steps { _ = @change_to(step, opening) }
   _ = @change_to(signature, opening)
 }
 
-// The copy from this opening has replaced its guest. It may not be on the pad any longer.
-pub fn Folio.mark_kept(edit self, opening: Int, edition: Text) {
+// This copy has replaced its guest, which now has this edition. It may have left the pad meanwhile.
+pub fn Folio.mark_kept(edit self, kept: Source, edition: Text) {
   claim @state() == (old self).state()
   claim every i, source in old @sources {
-    @sources.get(i) == (if i == opening { Source { ..source, edition } } else { source })
+    @sources.get(i) == (if i == kept.opening { Source { ..source, edition } } else { source })
   }
 
-  @sources[opening].edition = edition
+  @sources[kept.opening].edition = edition
 }
 
 // Each of the changes below says whether it made any difference.

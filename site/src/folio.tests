@@ -190,8 +190,8 @@ test "each try at a baron extends an end that the knight's signature had" {
 test "a guest that's opened can be undone to its handwriting, written on, and is still that guest" {
   var folio = signed(1)
   (before, guest) = (copy folio.signature, hands.signed_as(Sample.henry.strokes(), :notary))
-  henry = Source { guest: "henry", edition: "first" }
-  folio.open(guest, henry)
+  henry = Source { opening: 0, guest: "henry", edition: "first" }
+  folio.open(guest, "henry", "first")
   for earlier in signings_before(guest).reversed() {
     expect folio.undo() and folio.signature == earlier and folio.source() == henry
   }

@@ -26,7 +26,7 @@ pub view GuestBar() {
       <button on.click={copies.keep_changes()}><Icon name={icons.check}/>"Keep changes"</button>
       <p role="status">
         "This is a copy of guest {guests.number_of(saved.id) else 0}"
-        if copies.opened_has_changed {
+        if copies.is_behind {
           ", who has changed since. Keep changes would replace that."
         } else {
           "."

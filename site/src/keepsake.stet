@@ -3,13 +3,10 @@
 import json { Json }
 import ./notches
 import ./signature { Flourish, Signature, Stroke, accepts_the_next, is_begun_as }
+import ./source { Source }
 import ./stationery { Cut, Inkwell }
 
-// The id of the guest that a name is a copy of, and that guest's edition when the copy was opened
-// or last kept. Earlier versions of the page saved no edition.
-pub data Source { guest: Text, edition: Text? }
-
-// `guest` and `edition` are the Source of the pad's name.
+// `guest` and `edition` are just how a Source is saved. Other files go by `of` and `source`.
 pub data Keepsake {
   cut: Cut = Cut {},
   inkwell: Inkwell = :crimson,
@@ -23,7 +20,7 @@ pub Keepsake is Json
 
 pub fn of(signature: Signature, inkwell: Inkwell, source: Source? = none) -> Keepsake {
   claim result.strokes == signature.strokes and result.flourishes == signature.flourishes
-  claim result.source() == source
+  claim result.source() == source.map(it => Source { ..it, opening: 0 })
 
   cut = stationery.cut_of(signature.nib)
   Keepsake {
@@ -36,7 +33,16 @@ pub fn of(signature: Signature, inkwell: Inkwell, source: Source? = none) -> Kee
   }
 }
 
-pub fn Keepsake.source(self) -> Source? { Source { guest: try @guest, edition: @edition } }
+// The copy that was saved is the first that a reloaded pad has.
+pub fn Keepsake.source(self) -> Source? {
+  Source { opening: 0, guest: try @guest, edition: @edition }
+}
+
+// Takes the other's edition, but only if it has the same name, as a copy of the same guest.
+pub fn Keepsake.catch_up_with(edit self, other: Keepsake) {
+  is_same_name = @cut == other.cut and @strokes == other.strokes and @flourishes == other.flourishes
+  if is_same_name and @guest == other.guest { @edition = other.edition }
+}
 
 // Whether this is the keepsake of a name that a pen wrote, with one of the page's nibs.
 spec fn Keepsake.is_of(self, original: Signature) -> Bool {

@@ -5,26 +5,31 @@ import page
 
 pub const prefix = "guest/"
 
-// Each save has a new version, which is kept as the file's name.
-pub data Saved { id: Text, version: Text, file: File }
+// One save of a guest, which has two marks:
+// - `version` is new at every save. It tells whether anyone has written the file.
+// - `edition` is new only if the save changes the file's text. It tells whether the guest is any
+//   different, which it isn't after Keep changes with no changes.
+pub data Saved { id: Text, version: Text, edition: Text, file: File }
 
-fn saved_as(id: Str, file: File) -> Saved { Saved { id, version: Files.name(file), file } }
-
-// This is empty if the browser can't read the file, and no guest can be made of that.
-pub fn Saved.text(self) -> Text { await Files.read_text(@file) else "" }
-
-// A version begins with an edition, which stays the same for as long as the guest does.
-pub fn edition_of(version: Str) -> Str { version.cut(' ').0 }
-
-pub fn new_file(text: Str) -> File { file_in(page.uuid(), text) }
-
-// A file to take this one's place, which may say just the same.
-pub fn Saved.next_file(self, text: Str) -> File {
-  if await @text() == text { file_in(edition_of(@version), text) } else { new_file(text) }
+// A file's name is its version, which is its edition, a space and a part of its own. Only these two
+// functions know that.
+fn saved_as(id: Str, file: File) -> Saved {
+  name = Files.name(file)
+  Saved { id, version: name, edition: name.cut(' ').0, file }
 }
 
 fn file_in(edition: Str, text: Str) -> File {
   Files.from_bytes("{edition} {page.uuid()}", "application/json", text)
+}
+
+pub fn new_file(text: Str) -> File { file_in(page.uuid(), text) }
+
+// This is empty if the browser can't read the file, and no guest can be made of that.
+pub fn Saved.text(self) -> Text { await Files.read_text(@file) else "" }
+
+// The save that would take this one's place. It isn't on the shelf until it's swapped in.
+pub fn Saved.next(self, text: Str) -> Saved {
+  saved_as(@id, if await @text() == text { file_in(@edition, text) } else { new_file(text) })
 }
 
 // Ids sort by their age, which gives a place to a guest whose place wasn't saved.
