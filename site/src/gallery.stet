@@ -81,10 +81,10 @@ pub view Gallery() {
     </div>
     <div class="progress">
       if everyone.sign.running and everyone.progress is some(now) {
-        <progress aria-label="Guests signed" max={now.due} value={now.done}></progress>
+        <progress aria-label="Guests signed" max={now.due()} value={now.tried()}></progress>
       }
       if reader.unread.size > 1 { <p>"Reading {reader.unread.size} more guests…"</p> }
-      <p role="status">{everyone.progress?.report(everyone.sign.running) else ""}</p>
+      <p role="status">{everyone.progress?.line(everyone.sign.running) else ""}</p>
     </div>
     if guests.is_unavailable {
       <p class="nobody" role="alert">"The browser won't let this page read its guest list."</p>
