@@ -5,7 +5,6 @@ import ./desk
 import ./folio { Folio }
 import ./gallery { Gallery, GuestBar }
 import ./grip { Grip }
-import ./jumps
 import ./pad { Pad }
 import ./panel { Standing, Toolbar }
 import ./printing
@@ -51,10 +50,7 @@ view Page() {
     class="dark"
     style.--letters={desk.inkwell.letters}
     style.--flourishes={desk.inkwell.flourishes}
-    on.pointerdown={
-      desk.make_way_for(pad.kind_of(event))
-      jumps.screen(event)
-    }
+    on.pointerdown={desk.make_way_for(pad.kind_of(event))}
     on.keydown={if @listener.press(event, commands) is some(shortcut) { run(shortcut) }}
   >
     <header>

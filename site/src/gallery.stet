@@ -3,11 +3,11 @@ import icons { Icon }
 import extra/sortable { Sortable }
 import ./copies
 import ./desk
+import ./double_press { JumpButton }
 import ./everyone
 import ./guest { Guest }
 import ./guests
 import ./ink { PieceInk }
-import ./jumps
 import ./printing
 import ./ranks { Rank }
 import ./reader
@@ -35,16 +35,10 @@ pub view GuestBar() {
     } else if desk.source is not none and not guests.is_loading {
       <p role="status">"This is a copy of a guest who's no longer listed."</p>
     }
-    <button
-      class="link end"
-      on.click={
-        jumps.note(event)
-        Window.scroll_to("guests")
-      }
-    >
+    <JumpButton class="link end" on.click={Window.scroll_to("guests")}>
       <span role="status">"{guests.ids.size.with_noun("guest", "guests")} listed"</span>
       <Icon name={icons.arrow_down}/>
-    </button>
+    </JumpButton>
   </div>
 }
 
@@ -147,17 +141,14 @@ view Tile(id: Text) {
     <div class="label">
       <h3>"{@number}. {@reading?.guest?.likeness.rank.title else "Guest"}"</h3>
       <div>
-        <button
+        <JumpButton
           class="small"
           aria-label="Open guest {@number}"
           disabled={@reading?.guest is none}
-          on.click={
-            jumps.note(event)
-            copies.open(id)
-          }
+          on.click={copies.open(id)}
         >
           "Open"
-        </button>
+        </JumpButton>
         <Tool
           label="Move guest {@number} earlier"
           disabled={@number == 1}

@@ -1,10 +1,10 @@
 // The paper that's written on.
 import browser
 import ./desk
+import ./double_press
 import ./framing
 import ./grip { Pointer }
 import ./ink { Ink, Shape }
-import ./jumps
 import ./outline
 import ./pen { pad_height, pad_width }
 import ./specimen
@@ -46,8 +46,9 @@ pub view Pad() {
       viewBox="0 0 {pad_width} {pad_height}"
       role="img"
       aria-label="Writing pad"
+      // The pen goes down at the press, so dropping the click would come too late for it.
       on.pointerdown={
-        if event.button == 0 and not jumps.is_second_half(event) {
+        if event.button == 0 and not double_press.is_ignoring {
           desk.put_pen_down(kind_of(event), event.id, place_of(event))
         }
       }
